@@ -1,0 +1,23 @@
+# Notes
+
+## Open questions about the spec
+
+- **Who may read, and who may append?** The spec names no accounts. Anyone who can reach the port
+  may read the whole register, and only a holder of a token may append.
+- **How long is a caller remembered?** For one connection. A caller that comes back says again what
+  it has verified, so the server never leaves out a node that the caller has lost meanwhile.
+- **Is a node that was sent, but not confirmed, sent again?** Not within one reply, where each block
+  builds on the blocks before it. A later reply does send it again, since it may have arrived
+  damaged.
+- **How do records relate to blocks?** Each record is one block, of any size up to a limit.
+- **When is a length published?** At the end of each append, which may hold many records. The
+  lengths in the middle of an append are not editions.
+
+## Rules that must always hold
+
+1. I can check each block as soon as it and its nodes have arrived.
+2. I am never sent a node that I have confirmed, or can compute from those that I have confirmed.
+3. An edition's root never changes, and nor does any record in it.
+4. I can check that a newer edition extends mine, and what I verified under mine still counts.
+5. An append is published whole or not at all, and one that was acknowledged is never lost.
+6. Only the registry can append.
