@@ -1,0 +1,40 @@
+// register --listen HOST:PORT [--data DIR]
+//
+// Serves ranges of a growing register, each block with the checksums that its caller still needs.
+// README.md describes the protocol.
+import cli
+import net
+import system
+import tasks
+import server/listener
+import server/saved_state
+import server/saved_state_disk
+import ./register { database }
+import ./talk
+
+// Serves ranges of a growing register, with the checksums that verify them.
+data Options is cli.Cli {
+  listen: net.Address,  // where callers connect
+  data: cli.File?,      // the folder that holds the register (data by default)
+}
+
+fn run_listener(address: net.Address) {
+  has_listened = listener.serve(
+    address.host,
+    address.port,
+    talk.options,
+    port => Console.line("listening on {address.line_with_port(port)}"),
+    connection => talk.handle_connection(edit connection),
+    talk.send_goodbye,
+  )
+  if not has_listened { tasks.quit(1) }
+}
+
+fn main() {
+  system.private_file_modes()
+  options = cli.read<Options>("register")
+  data: Path = options.data?.path() else "data"
+  with saved_state.Store = saved_state_disk.open_in(database, data) {
+    database.upkeep().run(() => run_listener(options.listen))
+  }
+}
