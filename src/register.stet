@@ -2,10 +2,7 @@
 import server/saved_state
 import server/store
 import ./checksum { Checksum }
-
-// A number of blocks, or a position between two of them. No disk comes near the limit.
-pub const max_length = (1 << 48) - 1
-pub type Length = Int where 0 <= it <= max_length
+import ./tree { Length }
 
 pub data Edition { length: Length, root: Checksum }
 
