@@ -2,12 +2,19 @@
 import server/saved_state
 import server/store
 import ./checksum { Checksum }
-import ./tree { Length }
+import ./tree { Length, Node }
 
 pub data Edition { length: Length, root: Checksum }
 
+// A node's end and its level. Nodes are made in this order, which suits a table on disk.
+type NodeKey = (Int, Int)
+
+fn key_of(node: Node) -> NodeKey { (node.end(), node.level) }
+
 pub type Register {
   pub readonly length: Length = 0,
+  records: store.Table<Int, List<u8>, store.OnDisk> = store.Table(),  // by block
+  nodes: store.Table<NodeKey, Checksum, store.OnDisk> = store.Table(),
   roots: store.Table<Int, Checksum, store.OnDisk> = store.Table(),  // by published length
 }
 
@@ -18,9 +25,20 @@ pub const database = saved_state.Database<Register>.new()
 pub Register is saved_state.Stored {
   // This runs after every change, and nothing is saved if a rule is broken.
   fn rules(before: Register, after: Register, edit tx: saved_state.Tx) {
-    tx.guard_rule("a root is never changed", after.roots.all_old_rows(before.roots, _ => false))
+    tx.guard_rule("the register never shrinks", after.length >= before.length)
+
+    records_stay = after.records.all_old_rows(before.records, _ => false)
+    tx.guard_rule("a record is never changed or removed", records_stay)
+
+    nodes_stay = after.nodes.all_old_rows(before.nodes, _ => false)
+    tx.guard_rule("a node is never changed or removed", nodes_stay)
+
+    roots_stay = after.roots.all_old_rows(before.roots, _ => false)
+    tx.guard_rule("a root is never changed or removed", roots_stay)
   }
 }
+
+// ## Reading
 
 // Returns none if that length was never published. The empty register counts as published.
 pub fn Register.edition(self, length: Length) -> Edition? {
@@ -30,4 +48,42 @@ pub fn Register.edition(self, length: Length) -> Edition? {
 
 pub fn Register.latest(self) -> Edition {
   @edition(@length) else panic("every append publishes its length")
+}
+
+pub fn Register.record(self, block: Length) -> List<u8> {
+  @records.get(block) else panic("every block below the length is stored")
+}
+
+pub fn Register.checksum_at(self, node: Node) -> Checksum {
+  @nodes.get(key_of(node)) else panic("every node within the length is stored")
+}
+
+// ## Appending
+
+// Adds the records, and publishes the new length.
+pub fn Register.append(edit self, records: [List<u8>]) -> Edition {
+  require 1 <= records.size <= tree.max_length - @length
+
+  for record in records { @push(record) }
+
+  peaks = tree.peaks(@length).map(peak => @checksum_at(peak))
+  root = checksum.of_edition(@length, peaks)
+  @roots.insert(@length, root)
+  Edition { length: @length, root }
+}
+
+// Adds a block, and each node that it completes.
+fn Register.push(edit self, record: [u8]) {
+  require @length < tree.max_length
+
+  var node = tree.leaf(@length), sum = checksum.of_block(record)
+  @records.insert(@length, record)
+  @nodes.insert(key_of(node), sum)
+  while not node.is_left_child() {
+    sum = checksum.of_pair(@checksum_at(node.sibling()), sum)
+    node = node.parent()
+    @nodes.insert(key_of(node), sum)
+  }
+
+  @length += 1
 }
