@@ -1,12 +1,18 @@
 // These tests run the real main on a simulated network, disk and clock.
-import server/scenarios { checkpoint, send_sigterm, write_bytes }
+import tasks
+import server/scenarios {
+  checkpoint, close, power_loss, send_sigterm, set_disk_fault, start, write_bytes,
+}
 
 with scenarios
 
 const empty_edition = "EDITION 0 91df0c78c3e912c9\n"
+const edition_3 = "EDITION 3 73d44bd11f94ccc1\n"  // ash birch cedar
+const edition_5 = "EDITION 5 cc32adc719456d9c\n"  // and dogwood elm
+const token = "a-token-for-these-tests"
 
 fn with_server(scenario: fn()) {
-  scenarios.run(main, settings: ["--listen", "127.0.0.1:8090"], scenario)
+  scenarios.run(main, settings: ["--listen", "127.0.0.1:8090", "TOKENS=registry:{token}"], scenario)
 }
 
 // Sends text on the named connection, which stays open, and returns the reply.
@@ -14,15 +20,39 @@ fn send(connection: Str, text: Str) -> Text {
   write_bytes(connection, text, 10s).bytes().utf8_lossy()
 }
 
+fn sign_in(connection: Str) { expect send(connection, "AUTH {token}\n") == "OK\n" }
+
+// Each word is a record.
+fn append_request(after: Int, words: Str) -> Text {
+  records = words.words().map(word => "{word.size}\n{word}\n")
+  "APPEND {after} {records.size}\n{records.join("")}"
+}
+
+// Runs a server that has published editions 3 and 5, on the connection "registry".
+fn with_five_records(scenario: fn()) {
+  with_server(() => {
+    sign_in("registry")
+    expect send("registry", append_request(0, "ash birch cedar")) == edition_3
+    expect send("registry", append_request(3, "dogwood elm")) == edition_5
+    scenario()
+  })
+}
+
+fn expect_final_refusal(connection: Str, request: Str, word: Str) {
+  reply = write_bytes(connection, "{request}LATEST\n", 10s)
+  expect reply.bytes() == "ERR {word}\n"
+  expect reply.is_closed()
+}
+
+// ## Connections
+
 test "a new register has the empty edition" {
   with_server(() => { expect send("notary", "LATEST\n") == empty_edition })
 }
 
 test "a line that isn't a request closes the connection, and the lines after it aren't run" {
   with_server(() => {
-    reply = write_bytes("stranger", "{each("HELLO", "x".repeat(2_000))}\nLATEST\n", 1s)
-    expect reply.bytes() == "ERR syntax\n"
-    expect reply.is_closed()
+    expect_final_refusal("stranger", "{each("HELLO", "x".repeat(2_000))}\n", "syntax")
   })
 }
 
@@ -33,5 +63,94 @@ test "a shutdown doesn't wait for an idle caller" {
     send_sigterm()
     expect since.exit_codes() == [0]
     expect checkpoint().at - since.at < 1000
+  })
+}
+
+// ## Appending
+
+test "each published length keeps its root, through appends and a power failure" {
+  with_five_records(() => {
+    power_loss()
+    start([])
+    expect send("notary", "LATEST\n") == edition_5
+    expect send("notary", "ROOT 0\nROOT 3\nROOT 5\n") == "{empty_edition}{edition_3}{edition_5}"
+    expect send("notary", "ROOT 4\nROOT 6\n") == "ERR unpublished\nERR unpublished\n"
+  })
+}
+
+test "only a caller that has signed in can append" {
+  with_five_records(() => {
+    expect_final_refusal("stranger", append_request(5, "fir"), "denied")
+    expect_final_refusal("guesser", "AUTH {token}x\n{append_request(5, "fir")}", "denied")
+    expect send("notary", "LATEST\n") == edition_5
+  })
+}
+
+test "a server without tokens lets nobody append" {
+  scenarios.run(main, settings: ["--listen", "127.0.0.1:8090"], () => {
+    expect_final_refusal("registry", "AUTH {token}\n", "denied")
+  })
+}
+
+test "an append that is repeated, or that skips ahead, adds nothing" {
+  with_five_records(() => {
+    expect send("registry", append_request(each(3, 6), "dogwood elm")) == "ERR stale\n"
+    expect send("registry", "LATEST\n") == edition_5
+  })
+}
+
+test "an append with a bad record adds none of its records" {
+  with_five_records(() => {
+    (record, word) = each(("2\ngum\n", "syntax"), ("gum\n", "syntax"), ("1048577\n", "large"))
+    expect_final_refusal("registry", "APPEND 5 2\n3\nfir\n{record}", word)
+    expect send("notary", "LATEST\n") == edition_5
+  })
+}
+
+test "an append that is cut off adds none of its records" {
+  with_five_records(() => {
+    expect send("registry", "APPEND 5 2\n3\nfir\n3\ngu") == ""
+    close("registry")
+    expect send("notary", "LATEST\n") == edition_5
+  })
+}
+
+test "of several appends at once after one length, just one is published" {
+  with_five_records(() => {
+    clerks = ["ann", "bo", "cy"]
+    for clerk in clerks { sign_in(clerk) }
+
+    replies = simulate(only: [], () => tasks.map(clerks, it => send(it, append_request(5, it))))
+    latest = send("notary", "LATEST\n")
+    expect latest.starts_with("EDITION 6 ")
+    expect replies.sorted() == [latest, "ERR stale\n", "ERR stale\n"]
+  })
+}
+
+test "an append that can't be saved isn't published" {
+  with_five_records(() => {
+    set_disk_fault(:full)
+    expect_final_refusal("registry", append_request(5, "fir"), "down")
+    expect send("notary", "LATEST\n") == edition_5
+
+    set_disk_fault(:ok)
+    sign_in("clerk")
+    expect send("clerk", append_request(5, "fir")).starts_with("EDITION 6 ")
+  })
+}
+
+test "whatever fails, an append is whole or absent, and an acknowledged one is kept" {
+  with_server(() => {
+    sign_in("registry")
+    expect send("registry", append_request(0, "ash birch cedar")) == edition_3
+    reply = simulate(() => send("registry", append_request(3, "dogwood elm")))
+
+    latest = send("notary", "LATEST\n")
+    expect latest == edition_5 or (latest == edition_3 and reply != edition_5)
+
+    sign_in("clerk")
+    retry = send("clerk", append_request(3, "dogwood elm"))
+    expect retry == if latest == edition_5 { "ERR stale\n" } else { edition_5 }
+    expect send("notary", "ROOT 3\nLATEST\n") == "{edition_3}{edition_5}"
   })
 }

@@ -1,33 +1,76 @@
 // Handles one connection: it reads each request, and sends the reply.
+import error
 import net
+import server/config
 import server/listener
 import server/store
-import ./register { database }
+import ./protocol { Refusal, Request }
+import ./publishing { Publisher }
+import ./register { database, Edition }
+import ./tree { Length }
 
-const max_line_size = 1_024
+pub const options: listener.Options = listener.Options {
+  request_read_timeout: 2m,
+  shutdown_timeout: 4s,
+}
 
-pub const options: listener.Options = listener.Options { shutdown_timeout: 4s }
+// What the server remembers about a caller, for as long as its connection lasts.
+type Caller { publisher: Publisher? = none }
 
-pub fn handle_connection(edit connection: listener.Connection) {
+pub fn handle_connection(edit connection: listener.Connection, tokens: config.Tokens) {
+  var caller = Caller {}
   loop {
     connection.mark_idle()  // A shutdown doesn't wait for a connection that is between requests.
-    line = connection.read_line(max_line_size)
+    line = connection.read_line(protocol.max_line_size)
+    caller.respond(edit connection, protocol.parse_request(line), tokens) catch e {
+      refusal: Refusal = match e {
+        listener.EndReason(reason) => fail reason
+        Refusal(refusal) => refusal
+        error.Error(failure) => {
+          Log.line("can't use the register: {failure}")
+          :down
+        }
+      }
 
-    // The caller may be speaking another protocol, so its later lines mustn't run as requests.
-    if line != "LATEST".bytes { return connection.send("ERR syntax\n") }
-    edition = store.read_state(database.state(), register => register.latest()) catch e {
-      Log.line("can't use the register: {e}")
-      return connection.send("ERR down\n")
+      connection.send(protocol.refusal_line(refusal))
+      if refusal.is_final { return }
     }
-
-    connection.send("EDITION {edition.length} {edition.root.hex(16)}\n")
   }
+}
+
+fn Caller.respond(
+  edit self,
+  edit connection: listener.Connection,
+  request: Request,
+  tokens: config.Tokens,
+) {
+  match request {
+    :latest => {
+      latest = store.read_state(database.state(), register => register.latest())
+      connection.send(protocol.edition_line(latest))
+    }
+    :root(length) => connection.send(protocol.edition_line(find_edition(length)))
+    :auth(token) => {
+      @publisher = publishing.sign_in(connection, token, tokens)
+      connection.send(protocol.ok_line)
+    }
+    :append(after, count) => {
+      publisher = @publisher else fail Refusal.denied
+      edition = publisher.append(edit connection, after, count)
+      connection.send(protocol.edition_line(edition))
+    }
+  }
+}
+
+fn find_edition(length: Length) -> Edition {
+  store.read_state(database.state(), register => register.edition(length))
+    else fail Refusal.unpublished
 }
 
 pub fn send_goodbye(socket: net.Conn, reason: listener.EndReason) {
   match reason {
-    :full => _ = Net.write(socket, "ERR busy\n")
-    :too_long => _ = Net.write(socket, "ERR syntax\n")
+    :full => _ = Net.write(socket, protocol.refusal_line(:busy))
+    :too_long => _ = Net.write(socket, protocol.refusal_line(:syntax))
     :draining | :idle | :stopped(_) | :closed | :aborted => {}
   }
 }

@@ -1,0 +1,61 @@
+// The requests and replies as they are on the wire. README.md describes them.
+import ./register { Edition }
+import ./tree { Length }
+
+pub const max_line_size = 1_024
+
+// The limits on one append.
+pub const max_record_size = 1 << 20
+pub const max_append_size = 8 << 20
+const max_append_records = 10_000
+
+pub type RecordCount = Int where 1 <= it <= max_append_records
+
+pub type Request =
+  | latest
+  | root(Length)
+  | auth(token: Text)
+  | append(after: Length, count: RecordCount)
+
+// The word after ERR. If a refusal is final, the connection closes, since what follows on it may
+// be a record's bytes or another protocol, and mustn't run as requests.
+pub table Refusal | is_final: Bool {
+  syntax          | true   // It isn't a request, or a number is out of range.
+  denied          | true   // The token is wrong, or an append came without one.
+  large           | true   // An append is over a limit.
+  busy            | true   // The server has no room for the caller just now.
+  down            | true   // The disk failed or is full. An append may or may not have been saved.
+  stale           | false  // An append names a length that isn't the latest.
+  unpublished     | false  // No edition has that length.
+}
+
+pub fn parse_request(line: [u8]) -> Request {
+  text = line.utf8() else fail Refusal.syntax
+  match text.words().list() {
+    ["LATEST"] => :latest
+    ["ROOT", length] => :root(parse_length(length))
+    ["AUTH", token] => :auth(token)
+    ["APPEND", after, count] => {
+      :append(parse_length(after), RecordCount.of(parse_count(count)) else fail Refusal.large)
+    }
+    else => fail Refusal.syntax
+  }
+}
+
+pub fn parse_length(digits: [u8]) -> Length {
+  Length.of(digits.parse_digits(10) else fail Refusal.syntax) else fail Refusal.syntax
+}
+
+fn parse_count(digits: [u8]) -> Length {
+  count = parse_length(digits)
+  if count == 0 { fail Refusal.syntax }
+  count
+}
+
+pub const ok_line = "OK\n"
+
+pub fn refusal_line(refusal: Refusal) -> Text { "ERR {refusal.name}\n" }
+
+pub fn edition_line(edition: Edition) -> Text {
+  "EDITION {edition.length} {edition.root.hex(16)}\n"
+}

@@ -1,0 +1,24 @@
+expect parse_request("ROOT 281474976710655") == :root(tree.max_length)
+expect parse_request("APPEND 7 10000") == :append(7, 10_000)
+expect parse_request("APPEND 7 10001") fails :large
+
+test "a malformed request is refused" {
+  line = each(
+    "",
+    "latest",
+    "LATEST 1",
+    "ROOT",
+    "ROOT -1",
+    "ROOT +1",
+    "ROOT 281474976710656",
+    "ROOT 99999999999999999999999",
+    "APPEND 0 0",
+  )
+  expect parse_request(line) fails :syntax
+}
+
+test "no line makes the parser panic" (line: List<u8>) {
+  _ = parse_request(line) catch _ {}
+}
+
+expect edition_line(Edition { length: 3, root: 0xab }) == "EDITION 3 00000000000000ab\n"
