@@ -154,3 +154,36 @@ test "whatever fails, an append is whole or absent, and an acknowledged one is k
     expect send("notary", "ROOT 3\nLATEST\n") == "{edition_3}{edition_5}"
   })
 }
+
+// ## Editions
+
+test "a newer edition comes with just the nodes after the caller's" {
+  with_five_records(() => {
+    expect send("notary", "EXTEND 0\n") == empty_edition
+    expect send("notary", "EXTEND 3\n")
+      == "NODE 1 0 5e94fd16cf48efcb\nNODE 0 2 975d71cfcc09e2b0\n{edition_3}"
+    expect send("notary", "CONFIRM {edition_3}") == "OK\n"
+    expect send("notary", "EXTEND 3\n") == edition_3
+    expect send("notary", "EXTEND 5\n")
+      == "NODE 0 3 203d543ebb2baeb4\nNODE 0 4 f72c0f0f48c6af92\n{edition_5}"
+  })
+}
+
+test "an edition counts only for the caller that confirms it, and only with the right root" {
+  with_five_records(() => {
+    from_nothing = "NODE 2 0 cdef9c2df4e93120\nNODE 0 4 f72c0f0f48c6af92\n{edition_5}"
+    expect send("other", "CONFIRM {edition_3}") == "OK\n"
+    expect send("notary", "EXTEND 5\n") == from_nothing
+    expect send("notary", "CONFIRM EDITION 3 cc32adc719456d9c\n") == "ERR diverged\n"
+    expect send("notary", "CONFIRM EDITION 4 cc32adc719456d9c\n") == "ERR unpublished\n"
+    expect send("notary", "EXTEND 5\n") == from_nothing
+  })
+}
+
+test "a caller only moves forward, to a published length" {
+  with_five_records(() => {
+    expect send("notary", "EXTEND 4\nEXTEND 6\n") == "ERR unpublished\nERR unpublished\n"
+    expect send("notary", "CONFIRM {edition_5}CONFIRM {edition_5}") == "OK\nOK\n"
+    expect send("notary", "EXTEND 3\nCONFIRM {edition_3}") == "ERR older\nERR older\n"
+  })
+}

@@ -1,6 +1,8 @@
 // The requests and replies as they are on the wire. README.md describes them.
+import codec
+import ./checksum { Checksum }
 import ./register { Edition }
-import ./tree { Length }
+import ./tree { Length, Node }
 
 pub const max_line_size = 1_024
 
@@ -14,6 +16,8 @@ pub type RecordCount = Int where 1 <= it <= max_append_records
 pub type Request =
   | latest
   | root(Length)
+  | extend(Length)
+  | confirm_edition(Edition)
   | auth(token: Text)
   | append(after: Length, count: RecordCount)
 
@@ -27,6 +31,9 @@ pub table Refusal | is_final: Bool {
   down            | true   // The disk failed or is full. An append may or may not have been saved.
   stale           | false  // An append names a length that isn't the latest.
   unpublished     | false  // No edition has that length.
+  older           | false  // The caller has already confirmed a longer edition.
+  diverged        | false  // The edition of that length has another root.
+  scattered       | false  // The caller has confirmed as many separate spans as it may.
 }
 
 pub fn parse_request(line: [u8]) -> Request {
@@ -34,6 +41,10 @@ pub fn parse_request(line: [u8]) -> Request {
   match text.words().list() {
     ["LATEST"] => :latest
     ["ROOT", length] => :root(parse_length(length))
+    ["EXTEND", length] => :extend(parse_length(length))
+    ["CONFIRM", "EDITION", length, root] => {
+      :confirm_edition(Edition { length: parse_length(length), root: parse_checksum(root) })
+    }
     ["AUTH", token] => :auth(token)
     ["APPEND", after, count] => {
       :append(parse_length(after), RecordCount.of(parse_count(count)) else fail Refusal.large)
@@ -52,10 +63,19 @@ fn parse_count(digits: [u8]) -> Length {
   count
 }
 
+fn parse_checksum(digits: Str) -> Checksum {
+  if digits.size != 16 { fail Refusal.syntax }
+  codec.from_hex(digits)?.be64(0) else fail Refusal.syntax
+}
+
 pub const ok_line = "OK\n"
 
 pub fn refusal_line(refusal: Refusal) -> Text { "ERR {refusal.name}\n" }
 
 pub fn edition_line(edition: Edition) -> Text {
   "EDITION {edition.length} {edition.root.hex(16)}\n"
+}
+
+pub fn put_node(edit out: List<u8>, node: Node, sum: Checksum) {
+  out.extend("NODE {node.level} {node.index} {sum.hex(16)}\n")
 }

@@ -3,11 +3,10 @@ import error
 import net
 import server/config
 import server/listener
-import server/store
+import ./knowledge { Knowledge }
 import ./protocol { Refusal, Request }
 import ./publishing { Publisher }
-import ./register { database, Edition }
-import ./tree { Length }
+import ./reading
 
 pub const options: listener.Options = listener.Options {
   request_read_timeout: 2m,
@@ -15,7 +14,7 @@ pub const options: listener.Options = listener.Options {
 }
 
 // What the server remembers about a caller, for as long as its connection lasts.
-type Caller { publisher: Publisher? = none }
+type Caller { knowledge: Knowledge = Knowledge.new(), publisher: Publisher? = none }
 
 pub fn handle_connection(edit connection: listener.Connection, tokens: config.Tokens) {
   var caller = Caller {}
@@ -45,11 +44,13 @@ fn Caller.respond(
   tokens: config.Tokens,
 ) {
   match request {
-    :latest => {
-      latest = store.read_state(database.state(), register => register.latest())
-      connection.send(protocol.edition_line(latest))
+    :latest => connection.send(protocol.edition_line(reading.latest_edition()))
+    :root(length) => connection.send(protocol.edition_line(reading.find_edition(length)))
+    :extend(length) => connection.send(reading.extension(@knowledge, length))
+    :confirm_edition(edition) => {
+      reading.confirm_edition(edit @knowledge, edition)
+      connection.send(protocol.ok_line)
     }
-    :root(length) => connection.send(protocol.edition_line(find_edition(length)))
     :auth(token) => {
       @publisher = publishing.sign_in(connection, token, tokens)
       connection.send(protocol.ok_line)
@@ -60,11 +61,6 @@ fn Caller.respond(
       connection.send(protocol.edition_line(edition))
     }
   }
-}
-
-fn find_edition(length: Length) -> Edition {
-  store.read_state(database.state(), register => register.edition(length))
-    else fail Refusal.unpublished
 }
 
 pub fn send_goodbye(socket: net.Conn, reason: listener.EndReason) {
