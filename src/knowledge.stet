@@ -13,8 +13,15 @@ pub type Knowledge {
 
 pub fn Knowledge.new() -> Knowledge { Knowledge {} }
 
-// Within a reply, a block may rely on the blocks before it, which are passed as `earlier`.
-pub const no_blocks = Span { start: 0, end: 0 }
+// This meets no node, where any other empty span would be a cut.
+const no_blocks = Span { start: 0, end: 0 }
+
+// A block may rely on those before it in the same reply, which the functions below call `earlier`.
+pub fn blocks_before(block: Length, reply: Span) -> Span {
+  require reply.start <= block
+
+  if block == reply.start { no_blocks } else { Span { start: reply.start, end: block } }
+}
 
 // Whether the caller has both of the node's children, or as much of them as is in its edition.
 fn Knowledge.has_opened(self, node: Node, earlier: Span) -> Bool {

@@ -187,3 +187,52 @@ test "a caller only moves forward, to a published length" {
     expect send("notary", "EXTEND 3\nCONFIRM {edition_3}") == "ERR older\nERR older\n"
   })
 }
+
+// ## Blocks
+
+const block_0 = "BLOCK 0 3\nash\n"
+const block_1 = "BLOCK 1 5\nbirch\n"
+const block_2 = "BLOCK 2 5\ncedar\n"
+const block_3 = "BLOCK 3 7\ndogwood\n"
+const block_4 = "BLOCK 4 3\nelm\n"
+
+test "each block comes after the nodes that it needs, and no node comes twice in a reply" {
+  with_five_records(() => {
+    expect send("notary", "CONFIRM {edition_5}") == "OK\n"
+    expect send("notary", "FETCH 0 5\n")
+      == "NODE 0 1 95ee6d5e311abdf6\nNODE 1 1 20a5155cf094bc14\n{block_0}{block_1}"
+        + "NODE 0 3 203d543ebb2baeb4\n{block_2}{block_3}{block_4}END\n"
+  })
+}
+
+test "a later reply leaves out nodes only once they are confirmed" {
+  with_five_records(() => {
+    expect send("notary", "CONFIRM {edition_5}") == "OK\n"
+    whole = "NODE 0 3 203d543ebb2baeb4\nNODE 1 0 5e94fd16cf48efcb\n{block_2}END\n"
+    expect send("notary", "FETCH 2 1\nFETCH 2 1\n") == "{whole}{whole}"
+    expect send("notary", "CONFIRM BLOCKS 2 1\n") == "OK\n"
+    expect send("notary", "FETCH 1 3\n")
+      == "NODE 0 0 21ee0714614c9af6\n{block_1}{block_2}{block_3}END\n"
+  })
+}
+
+test "blocks beyond the caller's edition are refused" {
+  with_five_records(() => {
+    expect send("notary", "FETCH 0 1\n") == "ERR range\n"
+    expect send("notary", "CONFIRM {edition_3}") == "OK\n"
+    expect send("notary", "FETCH 2 2\nCONFIRM BLOCKS 2 2\n") == "ERR range\nERR range\n"
+    expect send("notary", "FETCH 2 1\n") == "{block_2}END\n"
+  })
+}
+
+test "a record can be empty, or hold any bytes" {
+  with_server(() => {
+    sign_in("registry")
+    record: List<u8> = [0, 0xff, '\r', '\n', 'E', 'N', 'D', '\n', '\r']
+    request = concat(["APPEND 0 2\n0\n\n9\n", record, "\n"])
+    edition = write_bytes("registry", request, 10s).bytes().utf8_lossy()
+    expect send("notary", "CONFIRM {edition}CONFIRM BLOCKS 0 2\n") == "OK\nOK\n"
+    expect write_bytes("notary", "FETCH 0 2\n", 10s).bytes()
+      == concat(["BLOCK 0 0\n\nBLOCK 1 9\n", record, "\nEND\n"])
+  })
+}

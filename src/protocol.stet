@@ -2,6 +2,7 @@
 import codec
 import ./checksum { Checksum }
 import ./register { Edition }
+import ./spans { Span }
 import ./tree { Length, Node }
 
 pub const max_line_size = 1_024
@@ -18,6 +19,8 @@ pub type Request =
   | root(Length)
   | extend(Length)
   | confirm_edition(Edition)
+  | fetch(Span)
+  | confirm_blocks(Span)
   | auth(token: Text)
   | append(after: Length, count: RecordCount)
 
@@ -33,6 +36,7 @@ pub table Refusal | is_final: Bool {
   unpublished     | false  // No edition has that length.
   older           | false  // The caller has already confirmed a longer edition.
   diverged        | false  // The edition of that length has another root.
+  range           | false  // The blocks aren't all in the caller's edition.
   scattered       | false  // The caller has confirmed as many separate spans as it may.
 }
 
@@ -45,6 +49,8 @@ pub fn parse_request(line: [u8]) -> Request {
     ["CONFIRM", "EDITION", length, root] => {
       :confirm_edition(Edition { length: parse_length(length), root: parse_checksum(root) })
     }
+    ["FETCH", first, count] => :fetch(parse_blocks(first, count))
+    ["CONFIRM", "BLOCKS", first, count] => :confirm_blocks(parse_blocks(first, count))
     ["AUTH", token] => :auth(token)
     ["APPEND", after, count] => {
       :append(parse_length(after), RecordCount.of(parse_count(count)) else fail Refusal.large)
@@ -63,12 +69,18 @@ fn parse_count(digits: [u8]) -> Length {
   count
 }
 
+fn parse_blocks(first: Str, count: Str) -> Span {
+  start = parse_length(first)
+  Span { start, end: Length.of(start + parse_count(count)) else fail Refusal.syntax }
+}
+
 fn parse_checksum(digits: Str) -> Checksum {
   if digits.size != 16 { fail Refusal.syntax }
   codec.from_hex(digits)?.be64(0) else fail Refusal.syntax
 }
 
 pub const ok_line = "OK\n"
+pub const end_line = "END\n"
 
 pub fn refusal_line(refusal: Refusal) -> Text { "ERR {refusal.name}\n" }
 
@@ -78,4 +90,10 @@ pub fn edition_line(edition: Edition) -> Text {
 
 pub fn put_node(edit out: List<u8>, node: Node, sum: Checksum) {
   out.extend("NODE {node.level} {node.index} {sum.hex(16)}\n")
+}
+
+pub fn put_block(edit out: List<u8>, block: Length, record: [u8]) {
+  out.extend("BLOCK {block} {record.size}\n")
+  out.extend(record)
+  out.push('\n')
 }

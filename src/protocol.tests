@@ -3,6 +3,7 @@ expect parse_request("ROOT 281474976710655") == :root(tree.max_length)
 expect parse_request("CONFIRM EDITION 3 ff000000000000AB")
   == :confirm_edition(Edition { length: 3, root: 0xff00_0000_0000_00ab })
 
+expect parse_request("FETCH 7 2") == :fetch(Span { start: 7, end: 9 })
 expect parse_request("APPEND 7 10000") == :append(7, 10_000)
 expect parse_request("APPEND 7 10001") fails :large
 
@@ -19,6 +20,9 @@ test "a malformed request is refused" {
     "CONFIRM EDITION 3 ab",
     "CONFIRM EDITION 3 00000000000000abcd",
     "CONFIRM EDITION 3 0x000000000000ab",
+    "FETCH 7 0",
+    "FETCH 281474976710655 1",
+    "CONFIRM BLOCKS 7 0",
     "APPEND 0 0",
   )
   expect parse_request(line) fails :syntax

@@ -51,6 +51,11 @@ fn Caller.respond(
       reading.confirm_edition(edit @knowledge, edition)
       connection.send(protocol.ok_line)
     }
+    :fetch(blocks) => reading.send_blocks(edit connection, @knowledge, blocks)
+    :confirm_blocks(blocks) => {
+      reading.confirm_blocks(edit @knowledge, blocks)
+      connection.send(protocol.ok_line)
+    }
     :auth(token) => {
       @publisher = publishing.sign_in(connection, token, tokens)
       connection.send(protocol.ok_line)
