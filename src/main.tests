@@ -3,6 +3,7 @@ import tasks
 import server/scenarios {
   checkpoint, close, power_loss, send_sigterm, set_disk_fault, start, write_bytes,
 }
+import /test/notary { Notary }
 
 with scenarios
 
@@ -234,5 +235,155 @@ test "a record can be empty, or hold any bytes" {
     expect send("notary", "CONFIRM {edition}CONFIRM BLOCKS 0 2\n") == "OK\nOK\n"
     expect write_bytes("notary", "FETCH 0 2\n", 10s).bytes()
       == concat(["BLOCK 0 0\n\nBLOCK 1 9\n", record, "\nEND\n"])
+  })
+}
+
+// ## Whole downloads, which a strict notary checks
+
+fn record_for(block: Int) -> Text { "deed-{block}" }
+
+// Appends the blocks between two lengths, on the connection "registry".
+fn publish(after: Int, length: Int) {
+  words = List.filled_by(length - after, i => record_for(after + i)).join(" ")
+  expect send("registry", append_request(after, words)).starts_with("EDITION {length} ")
+}
+
+fn Notary.ask(edit self, connection: Str, requests: Str) {
+  expected = @reply_count + requests.count("\n")
+  @receive(write_bytes(connection, requests, 10s).bytes())
+  expect @reply_count == expected
+}
+
+fn Notary.move_to(edit self, connection: Str, length: Int) {
+  @ask(connection, "EXTEND {length}\n")
+  expect @length == length
+  @ask(connection, @edition_confirmation())
+}
+
+fn Notary.download(edit self, connection: Str, first: Int, count: Int) {
+  @ask(connection, "FETCH {first} {count}\nCONFIRM BLOCKS {first} {count}\n")
+  for block in first..first + count { expect @records.get(block) == record_for(block).into_bytes() }
+}
+
+// Asks for some blocks, gets only so many bytes of the reply, and then comes back.
+fn Notary.download_part(edit self, connection: Str, first: Int, count: Int, size: Size) {
+  @receive(write_bytes(connection, "FETCH {first} {count}\n", 10s).bytes().first_items(size))
+  close(connection)
+  @hang_up()
+  @ask(connection, @resumption())
+}
+
+type Growth = Int where 1 <= it <= 20
+type Step = grow(Growth) | move_on(u8) | download(u8, u8) | break_off(u8, u8, size: u8)
+type Steps = List<Step> where it.size <= 24
+
+// Turns any two numbers into the first block and the count of a range within a length.
+fn pick_range(length: Int, a: u8, b: u8) -> (Int, Int) {
+  first = a % length
+  (first, 1 + b % (length - first))
+}
+
+test "a notary gets just the nodes that it needs, through any appends and interruptions" (
+  first_length: Growth,
+  steps: Steps,
+) {
+  with_server(() => {
+    var caller = Notary.new(), lengths: List<Int> = [first_length]
+    sign_in("registry")
+    publish(0, first_length)
+    caller.move_to("notary", first_length)
+    for step in steps {
+      match step {
+        :grow(count) => {
+          latest = lengths[lengths.size - 1]
+          publish(latest, latest + count)
+          lengths.push(latest + count)
+        }
+        :move_on(choice) => {
+          newer = lengths.filter(length => length >= caller.length)
+          caller.move_to("notary", newer[choice % newer.size])
+        }
+        :download(a, b) => {
+          (first, count) = pick_range(caller.length, a, b)
+          caller.download("notary", first, count)
+        }
+        :break_off(a, b, size) => {
+          (first, count) = pick_range(caller.length, a, b)
+          caller.download_part("notary", first, count, size)
+        }
+      }
+    }
+
+    caller.move_to("notary", lengths[lengths.size - 1])
+    caller.download("notary", 0, caller.length)
+  })
+}
+
+test "a download goes on in a newer edition, after the server has lost power" {
+  with_server(() => {
+    sign_in("registry")
+    publish(0, 3_001)
+    var caller = Notary.new()
+    caller.move_to("before", 3_001)
+    caller.download_part("before", 0, 3_001, 20_000)
+    done = caller.records.size
+    expect 0 < done < 3_001
+
+    publish(3_001, 5_000)
+    power_loss()
+    start([])
+    caller.ask("after", caller.resumption())
+    caller.move_to("after", 5_000)
+    caller.download("after", done, 5_000 - done)  // This takes several batches.
+    expect caller.records.size == 5_000
+  })
+}
+
+test "notaries download at once while the register grows" {
+  with_server(() => {
+    sign_in("registry")
+    publish(0, 11)
+    simulate(only: [], () => {
+      _ = tasks.all(
+        () => {
+          for length in 11..15 { publish(length, length + 1) }
+        },
+        () => tasks.map_index(3, i => {
+          var caller = Notary.new()
+          caller.move_to("notary-{i}", 11)
+          caller.download("notary-{i}", 3 * i, 2)
+          caller.download("notary-{i}", 0, 11)
+        }),
+      )
+    })
+  })
+}
+
+test "damage to a block, a node or a root is noticed as it arrives" {
+  with_five_records(() => {
+    var caller = Notary.new()
+    caller.move_to("notary", 3)
+    (request, intact, damaged) = each(
+      ("FETCH 0 3\n", "ash", "asp"),
+      ("FETCH 0 3\n", "95ee", "95ef"),
+      ("EXTEND 5\n", "203d", "203e"),
+      ("EXTEND 5\n", "cc32", "cc33"),
+    )
+    expect caller.receive(send("notary", request).replace(intact, damaged)) fails :mismatch
+    expect caller.records.is_empty() and caller.length == 3
+
+    // Nothing was confirmed, so asking again brings the same nodes.
+    caller.hang_up()
+    caller.ask("notary", request)
+  })
+}
+
+test "the notary complains of a node too many or too few" {
+  with_five_records(() => {
+    var caller = Notary.new()
+    caller.move_to("notary", 3)
+    expect caller.receive(block_0) fails :missing_node
+    expect caller.receive("NODE 0 2 975d71cfcc09e2b0\n") fails :surplus_node
+    expect caller.receive("NODE 0 1 95ee6d5e311abdf6\n{block_2}") fails :surplus_node
   })
 }
