@@ -28,7 +28,30 @@ fn Knowledge.has_opened(self, node: Node, earlier: Span) -> Bool {
   claim never panics
 
   (start, end) = (node.start(), node.end())
-  start < @edition < end or earlier.meets(start, end) or @confirmed.meets(start, end)
+  node.is_cut_at(@edition) or earlier.meets(start, end) or @confirmed.meets(start, end)
+}
+
+// Whether the caller has a verified checksum for the node.
+spec fn Knowledge.holds(self, node: Node, earlier: Span) -> Bool {
+  node.level < tree.top_level and node.end() <= @edition and @has_opened(node.parent(), earlier)
+}
+
+// Whether the caller can work out the node's checksum from those that it holds and those in `sent`.
+spec fn Knowledge.can_compute(self, node: Node, earlier: Span, sent: [Node]) -> Bool {
+  decreases node.level
+
+  if @holds(node, earlier) or sent.has(node) { return true }
+  node.level > 0
+    and @can_compute(node.left(), earlier, sent)
+    and @can_compute(node.right(), earlier, sent)
+}
+
+// The node that a caller reaches by combining a block with each of `sent` in turn. It's none unless
+// each is the sibling of the node reached so far.
+spec fn climb(block: Length, sent: [Node]) -> Node? {
+  last = sent.last() else return tree.leaf(block)
+  node = try climb(block, sent[..sent.size - 1])
+  if node.level < tree.top_level and last == node.sibling() { node.parent() } else { none }
 }
 
 // ## Editions
@@ -37,7 +60,31 @@ fn Knowledge.has_opened(self, node: Node, earlier: Span) -> Bool {
 pub fn Knowledge.nodes_to_extend(self, length: Length) -> List<Node> {
   require length >= @edition
 
-  tree.cover(@edition, length)
+  // **Enough.** With these, the caller can compute each of the new edition's peaks, and so its
+  // root.
+  claim every peak: Node {
+    if peak.is_largest_in(0, length) { @can_compute(peak, no_blocks, result) }
+  }
+
+  // **An extension.** They only stand for new blocks, so the rest of that root has to come from the
+  // caller's own edition.
+  claim every node in result { @edition <= node.start() and node.end() <= length }
+
+  // **No more.** It neither holds any of them nor can compute one.
+  claim every node in result { not @can_compute(node, no_blocks, []) }
+
+  nodes = tree.cover(@edition, length)
+  prove every peak: Node {
+    if peak.is_largest_in(0, length) { @can_compute(peak, no_blocks, nodes) }
+  } by {
+    cover_completes(self, length, nodes, peak)
+  }
+
+  prove every node in nodes { not @can_compute(node, no_blocks, []) } by {
+    new_is_unknown(self, node)
+  }
+
+  nodes
 }
 
 // Returns false, and changes nothing, if the caller is at its quota of spans.
@@ -56,8 +103,22 @@ pub fn Knowledge.confirm_edition(edit self, length: Length) -> Bool {
 pub fn Knowledge.nodes_for_block(self, block: Length, earlier: Span) -> List<Node> {
   require block < @edition
 
+  // **Enough.** With these, the caller climbs from the block to a node that it has verified.
+  claim climb(block, result) is some(top) and @holds(top, earlier)
+
+  // **No more.** It neither holds any of them nor can compute one, and all are in its edition.
+  claim every node in result {
+    not @can_compute(node, earlier, []) and node.end() <= @edition
+  }
+
   var node = tree.leaf(block), siblings = List<Node>()
   while not @has_opened(node.parent(), earlier) {
+    invariant climb(block, siblings) == some(node) and node.end() <= @edition
+    invariant every sent in siblings {
+      not @can_compute(sent, earlier, []) and sent.end() <= @edition
+    }
+
+    proof unopened_hides_children(self, node.sibling(), earlier)
     siblings.push(node.sibling())
     node = node.parent()
   }
@@ -70,4 +131,44 @@ pub fn Knowledge.confirm_blocks(edit self, blocks: Span) -> Bool {
   require blocks.start < blocks.end <= @edition
 
   @confirmed.add(blocks)
+}
+
+// ## Lemmas
+
+proof fn unopened_hides_children(known: Knowledge, node: Node, earlier: Span) {
+  require node.level < tree.top_level and not known.has_opened(node.parent(), earlier)
+  decreases node.level
+
+  claim not known.can_compute(node, earlier, [])
+
+  if node.level > 0 { unopened_hides_children(known, node.left(), earlier) }
+}
+
+proof fn new_is_unknown(known: Knowledge, node: Node) {
+  require node.start() >= known.edition
+  decreases node.level
+
+  claim not known.can_compute(node, no_blocks, [])
+
+  if node.level > 0 { new_is_unknown(known, node.left()) }
+}
+
+// A cover of the new blocks gives both children of each node that either edition's end cuts
+// through.
+proof fn cover_completes(known: Knowledge, length: Length, sent: [Node], node: Node) {
+  require known.edition <= length
+  require every other: Node {
+    sent.has(other) == other.is_largest_in(known.edition, length)
+  }
+
+  require node.level < tree.top_level and node.end() <= length
+  require node.parent().is_cut_at(known.edition) or node.parent().is_cut_at(length)
+  decreases node.level
+
+  claim known.can_compute(node, no_blocks, sent)
+
+  if node.is_cut_at(known.edition) {
+    cover_completes(known, length, sent, node.left())
+    cover_completes(known, length, sent, node.right())
+  }
 }

@@ -9,7 +9,7 @@
 //
 // So a node is the same in every edition that has it, and only the roots differ.
 
-const top_level = 48
+pub const top_level = 48
 
 // A number of blocks, or a position between two of them. No disk comes near the limit, which keeps
 // the top node out of every edition, so that each node in one has a parent.
@@ -38,12 +38,16 @@ pub fn Node.end(self) -> Size {
   (@index + 1) * (1 << @level)
 }
 
+pub fn Node.is_cut_at(self, position: Length) -> Bool { @start() < position < @end() }
+
 pub fn Node.is_left_child(self) -> Bool { @index % 2 == 0 }
 
 pub fn Node.parent(self) -> Node {
   require @level < top_level
 
   claim never panics
+  claim result.start() == if @is_left_child() { @start() } else { @start() - (1 << @level) }
+  claim result.end() == if @is_left_child() { @end() + (1 << @level) } else { @end() }
 
   Node { level: @level + 1, index: @index / 2 }
 }
@@ -54,6 +58,23 @@ pub fn Node.sibling(self) -> Node {
   claim never panics
 
   Node { level: @level, index: if @is_left_child() { @index + 1 } else { @index - 1 } }
+}
+
+// These two are only for claims, since the server only ever climbs.
+pub spec fn Node.left(self) -> Node {
+  require @level > 0
+
+  claim result.parent() == self and result.start() == @start()
+
+  Node { level: @level - 1, index: 2 * @index }
+}
+
+pub spec fn Node.right(self) -> Node {
+  require @level > 0
+
+  claim result.parent() == self and result.start() == @left().end() and result.end() == @end()
+
+  Node { level: @level - 1, index: 2 * @index + 1 }
 }
 
 // Whether the node lies between two positions, and its parent doesn't.
