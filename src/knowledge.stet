@@ -10,8 +10,17 @@ pub type Knowledge {
   pub readonly edition: Length = 0,    // the newest that the caller has confirmed
   confirmed: SpanSet = SpanSet.new(),  // its blocks, and a cut at the end of each earlier edition
 }
+  // Nothing beyond the caller's edition is confirmed.
+  claim every start: Size, end: Size {
+    if @edition <= start < end { not @confirmed.meets(start, end) }
+  }
 
-pub fn Knowledge.new() -> Knowledge { Knowledge {} }
+pub fn Knowledge.new() -> Knowledge {
+  // A new caller is taken to hold nothing.
+  claim every node: Node { not result.holds(node, no_blocks) }
+
+  Knowledge {}
+}
 
 // This meets no node, where any other empty span would be a cut.
 const no_blocks = Span { start: 0, end: 0 }
@@ -44,6 +53,13 @@ spec fn Knowledge.can_compute(self, node: Node, earlier: Span, sent: [Node]) -> 
   node.level > 0
     and @can_compute(node.left(), earlier, sent)
     and @can_compute(node.right(), earlier, sent)
+}
+
+// Whether the node is beside the path above the block, where the caller hasn't been yet.
+spec fn Knowledge.lacks_for(self, block: Length, node: Node, earlier: Span) -> Bool {
+  node.level < tree.top_level
+    and node.sibling().has_block(block)
+    and not @has_opened(node.parent(), earlier)
 }
 
 // The node that a caller reaches by combining a block with each of `sent` in turn. It's none unless
@@ -91,9 +107,32 @@ pub fn Knowledge.nodes_to_extend(self, length: Length) -> List<Node> {
 pub fn Knowledge.confirm_edition(edit self, length: Length) -> Bool {
   require length >= @edition
 
+  spec before = old self
+  spec sent = before.nodes_to_extend(length)
+
+  claim if result { @edition == length } else { identical(self, before) and @confirmed.is_full() }
+
+  // The caller is taken to hold what it held before and what it was sent, and nothing that it
+  // couldn't compute from those.
+  claim if result {
+    every node: Node {
+      if before.holds(node, no_blocks) or sent.has(node) { @holds(node, no_blocks) }
+    }
+  }
+
+  claim every node: Node {
+    if @holds(node, no_blocks) { before.can_compute(node, no_blocks, sent) }
+  }
+
   if length == @edition { return true }
   if not @confirmed.add(Span { start: @edition, end: @edition }) { return false }
   @edition = length
+  prove every node: Node {
+    if @holds(node, no_blocks) { before.can_compute(node, no_blocks, sent) }
+  } by {
+    if not before.holds(node, no_blocks) { cover_completes(before, length, sent, node) }
+  }
+
   true
 }
 
@@ -111,6 +150,8 @@ pub fn Knowledge.nodes_for_block(self, block: Length, earlier: Span) -> List<Nod
     not @can_compute(node, earlier, []) and node.end() <= @edition
   }
 
+  claim every node: Node { result.has(node) == @lacks_for(block, node, earlier) }
+
   var node = tree.leaf(block), siblings = List<Node>()
   while not @has_opened(node.parent(), earlier) {
     invariant climb(block, siblings) == some(node) and node.end() <= @edition
@@ -118,9 +159,26 @@ pub fn Knowledge.nodes_for_block(self, block: Length, earlier: Span) -> List<Nod
       not @can_compute(sent, earlier, []) and sent.end() <= @edition
     }
 
+    invariant node.has_block(block)
+    invariant every other: Node {
+      siblings.has(other) == (other.level < node.level and @lacks_for(block, other, earlier))
+    }
+
     proof unopened_hides_children(self, node.sibling(), earlier)
+    prove every other: Node {
+      if other.level == node.level and @lacks_for(block, other, earlier) { other == node.sibling() }
+    } by {
+      tree.nodes_nest(node, other.sibling(), block)
+    }
+
     siblings.push(node.sibling())
     node = node.parent()
+  }
+
+  prove every other: Node {
+    if other.level >= node.level { not @lacks_for(block, other, earlier) }
+  } by {
+    if @lacks_for(block, other, earlier) { tree.nodes_nest(node.parent(), other.parent(), block) }
   }
 
   siblings
@@ -130,10 +188,61 @@ pub fn Knowledge.nodes_for_block(self, block: Length, earlier: Span) -> List<Nod
 pub fn Knowledge.confirm_blocks(edit self, blocks: Span) -> Bool {
   require blocks.start < blocks.end <= @edition
 
+  claim if result {
+    @edition == old @edition
+  } else {
+    identical(self, old self) and @confirmed.is_full()
+  }
+
+  // The caller is taken to hold just what a reply with these blocks left it with.
+  claim if result {
+    every node: Node { @holds(node, no_blocks) == (old self).holds(node, blocks) }
+  }
+
   @confirmed.add(blocks)
 }
 
+// After each block of a reply, the caller is taken to hold what it held before and what came with
+// the block, and nothing that it couldn't compute from those and the block itself.
+pub proof fn a_block_is_counted_exactly(known: Knowledge, reply: Span, block: Length, node: Node) {
+  require reply.start <= block < reply.end <= known.edition
+
+  spec before = blocks_before(block, reply)
+  spec after = Span { start: reply.start, end: block + 1 }
+  spec sent = known.nodes_for_block(block, before)
+
+  claim if known.holds(node, before) or sent.has(node) { known.holds(node, after) }
+  claim if known.holds(node, after) { known.can_compute(node, before, sent + [tree.leaf(block)]) }
+
+  if known.holds(node, after) and node.has_block(block) {
+    path_is_computed(known, block, before, sent + [tree.leaf(block)], node)
+  }
+}
+
 // ## Lemmas
+
+proof fn path_is_computed(
+  known: Knowledge,
+  block: Length,
+  earlier: Span,
+  sent: [Node],
+  node: Node,
+) {
+  require node.has_block(block) and node.end() <= known.edition and sent.has(tree.leaf(block))
+  require every other: Node {
+    if known.lacks_for(block, other, earlier) { sent.has(other) }
+  }
+
+  decreases node.level
+
+  claim known.can_compute(node, earlier, sent)
+
+  if node.level > 0 {
+    child = if node.left().has_block(block) { node.left() } else { node.right() }
+    path_is_computed(known, block, earlier, sent, child)
+    prove known.can_compute(child.sibling(), earlier, sent)
+  }
+}
 
 proof fn unopened_hides_children(known: Knowledge, node: Node, earlier: Span) {
   require node.level < tree.top_level and not known.has_opened(node.parent(), earlier)

@@ -8,7 +8,7 @@ pub data Span { start: Length, end: Length } where start <= end
 pub fn Span.meets(self, start: Size, end: Size) -> Bool { @start < end and start < @end }
 
 // A caller's quota. At 16 bytes each, these take under 2 MB.
-pub const max_spans = 100_000
+const max_spans = 100_000
 
 pub type SpanSet { spans: List<Span> = [] }
   // The spans are in order, and no two touch.
@@ -30,9 +30,11 @@ pub fn SpanSet.meets(self, start: Size, end: Size) -> Bool {
   first < @spans.size and @spans[first].start < end
 }
 
+pub fn SpanSet.is_full(self) -> Bool { @spans.size >= max_spans }
+
 // Returns false, and changes nothing, if the set is at its quota and the span joins no other.
 pub fn SpanSet.add(edit self, span: Span) -> Bool {
-  claim result or (identical(self, old self) and @spans.size >= max_spans)
+  claim result or (identical(self, old self) and @is_full())
   claim if result {
     every start: Size, end: Size {
       if start < end {
@@ -45,7 +47,7 @@ pub fn SpanSet.add(edit self, span: Span) -> Bool {
   first = @spans.partition_point(other => other.end < span.start)
   after = @spans.partition_point(other => other.start <= span.end)
   if first == after {
-    if @spans.size >= max_spans { return false }
+    if @is_full() { return false }
     @spans.insert(first, span)
   } else {
     @spans[first] = Span {

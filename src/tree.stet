@@ -77,6 +77,8 @@ pub spec fn Node.right(self) -> Node {
   Node { level: @level - 1, index: 2 * @index + 1 }
 }
 
+pub spec fn Node.has_block(self, block: Int) -> Bool { @start() <= block < @end() }
+
 // Whether the node lies between two positions, and its parent doesn't.
 pub spec fn Node.is_largest_in(self, start: Int, end: Int) -> Bool {
   @level < top_level
@@ -108,3 +110,14 @@ pub fn cover(start: Length, end: Length) -> List<Node> {
 
 // Returns an edition's peaks, from left to right.
 pub fn peaks(length: Length) -> List<Node> { cover(0, length) }
+
+// Two nodes that have a block in common lie one inside the other.
+pub proof fn nodes_nest(inner: Node, outer: Node, block: Length) {
+  require inner.has_block(block) and outer.has_block(block) and inner.level <= outer.level
+  decreases outer.level - inner.level
+
+  claim outer.start() <= inner.start() and inner.end() <= outer.end()
+  claim if inner.level == outer.level { inner == outer }
+
+  if inner.level < outer.level { nodes_nest(inner.parent(), outer, block) }
+}
