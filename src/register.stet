@@ -38,6 +38,41 @@ pub Register is saved_state.Stored {
   }
 }
 
+// ## What the tables hold
+
+// Whether the node is stored, as the checksum of its block or of its two children.
+spec fn Register.has_right_checksum(self, node: Node) -> Bool {
+  sum = @nodes.row(key_of(node)) else return false
+  if node.level == 0 {
+    return @records.row(node.index) is some(record) and sum == checksum.of_block(record)
+  }
+
+  @nodes.row(key_of(node.left())) is some(left)
+    and @nodes.row(key_of(node.right())) is some(right)
+    and sum == checksum.of_pair(left, right)
+}
+
+spec fn Register.has_right_tree(self) -> Bool {
+  every node: Node {
+    if node.end() <= @length { @has_right_checksum(node) }
+  }
+}
+
+pub proof fn the_empty_tree_is_right() { claim Register {}.has_right_tree() }
+
+// Whether everything that `earlier` has stored is still there, unchanged.
+spec fn Register.extends(self, earlier: Register) -> Bool {
+  (every block: Int {
+    if earlier.records.row(block) is some(record) { @records.row(block) == some(record) }
+  })
+    and (every key: NodeKey {
+      if earlier.nodes.row(key) is some(sum) { @nodes.row(key) == some(sum) }
+    })
+    and (every length: Int {
+      if earlier.roots.row(length) is some(root) { @roots.row(length) == some(root) }
+    })
+}
+
 // ## Reading
 
 // Returns none if that length was never published. The empty register counts as published.
@@ -64,7 +99,22 @@ pub fn Register.checksum_at(self, node: Node) -> Checksum {
 pub fn Register.append(edit self, records: [List<u8>]) -> Edition {
   require 1 <= records.size <= tree.max_length - @length
 
-  for record in records { @push(record) }
+  // **Earlier editions.** No root, node or record that was already stored is changed.
+  claim @extends(old self)
+
+  // The records become the next blocks, in order, and the tree covers them.
+  claim @length == old @length + records.size
+  claim every i, record in records { @records.row(old @length + i) == some(record) }
+  claim if (old self).has_right_tree() { @has_right_tree() }
+  claim result.length == @length and @roots.row(@length) == some(result.root)
+
+  for done, record in records {
+    invariant @extends(old self) and @length == old @length + done
+    invariant every i in 0..done { @records.row(old @length + i) == some(records[i]) }
+    invariant if (old self).has_right_tree() { @has_right_tree() }
+
+    @push(record)
+  }
 
   peaks = tree.peaks(@length).map(peak => @checksum_at(peak))
   root = checksum.of_edition(@length, peaks)
@@ -76,13 +126,30 @@ pub fn Register.append(edit self, records: [List<u8>]) -> Edition {
 fn Register.push(edit self, record: [u8]) {
   require @length < tree.max_length
 
+  claim @extends(old self) and @length == old @length + 1
+  claim @records.row(old @length) is some(stored) and stored == record
+  claim if (old self).has_right_tree() { @has_right_tree() }
+
   var node = tree.leaf(@length), sum = checksum.of_block(record)
   @records.insert(@length, record)
   @nodes.insert(key_of(node), sum)
   while not node.is_left_child() {
+    invariant @extends(old self) and @length == old @length and node.end() == @length + 1
+    invariant @records.row(@length) is some(stored) and stored == record
+    invariant @nodes.row(key_of(node)) == some(sum)
+    invariant every made: Node {
+      if made.end() == node.end() and made.level <= node.level { @has_right_checksum(made) }
+    }
+
     sum = checksum.of_pair(@checksum_at(node.sibling()), sum)
     node = node.parent()
     @nodes.insert(key_of(node), sum)
+  }
+
+  prove every higher: Node {
+    if higher.level > node.level { higher.end() != node.end() }
+  } by {
+    if higher.end() == node.end() { tree.nodes_nest(node.parent(), higher, @length) }
   }
 
   @length += 1
