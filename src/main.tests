@@ -322,14 +322,14 @@ test "a notary gets just the nodes that it needs, through any appends and interr
 test "a download goes on in a newer edition, after the server has lost power" {
   with_server(() => {
     sign_in("registry")
-    publish(0, 3_001)
+    publish(0, 2_999)
     var caller = Notary.new()
-    caller.move_to("before", 3_001)
-    caller.download_part("before", 0, 3_001, 20_000)
+    caller.move_to("before", 2_999)
+    caller.download_part("before", 0, 2_999, 20_000)
     done = caller.records.size
-    expect 0 < done < 3_001
+    expect 0 < done < 2_999
 
-    publish(3_001, 5_000)
+    publish(2_999, 5_000)
     power_loss()
     start([])
     caller.ask("after", caller.resumption())

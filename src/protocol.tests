@@ -4,8 +4,8 @@ expect parse_request("CONFIRM EDITION 3 ff000000000000AB")
   == :confirm_edition(Edition { length: 3, root: 0xff00_0000_0000_00ab })
 
 expect parse_request("FETCH 7 2") == :fetch(Span { start: 7, end: 9 })
-expect parse_request("APPEND 7 10000") == :append(7, 10_000)
-expect parse_request("APPEND 7 10001") fails :large
+expect parse_request("APPEND 7 3000") == :append(7, 3_000)
+expect parse_request("APPEND 7 3001") fails :large
 
 test "a malformed request is refused" {
   line = each(

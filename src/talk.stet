@@ -9,6 +9,8 @@ import ./publishing { Publisher }
 import ./reading
 
 pub const options: listener.Options = listener.Options {
+  files_per_connection: 0,
+  memory_per_connection: 3 << 20,  // a full set of spans, and a reply with the largest record
   request_read_timeout: 2m,
   shutdown_timeout: 4s,
 }

@@ -1,0 +1,128 @@
+// Runs the built server at each of its limits, with many callers, and through a kill. Tests of
+// behavior, races and failures are in src/main.tests.
+//
+// It's run in an empty folder, with the program's path in PROGRAM and a free port in PORT.
+import exec
+import net
+import settings
+import tasks
+import server/listener
+import ./notary { Notary }
+
+const token: Literal = "a-token-for-this-script"
+const small_count = 210_000  // The register has this many small records, and then eight large ones.
+const length = small_count + 8
+
+fn record_for(block: Int) -> Text {
+  if block < small_count { "deed {block}" } else { "{block % 10}".repeat(1 << 20) }
+}
+
+fn start_server(port: net.Port) -> exec.Child {
+  program = Env.get("PROGRAM") else panic("PROGRAM isn't set")
+  command = exec.any_program(program, ["--listen", "127.0.0.1:{port}"])
+  variables = [exec.EnvVar { name: "TOKENS", value: "registry:{token}" }]
+  :started(server) = exec.start(command, exec.Start {
+    output: :pipe,
+    error: :inherit,
+    settings: variables,
+  }) else panic("the server didn't start")
+
+  if Exec.stream(server, :output)?.next() is none { panic("the server didn't start") }
+  server
+}
+
+fn with_connection(
+  port: net.Port,
+  talk: fn(edit listener.Connection) fails listener.EndReason | notary.Complaint,
+) {
+  socket = net.connect("127.0.0.1", port)
+  var connection = listener.wrap_outgoing(socket.id(), 60s)
+  talk(edit connection)
+}
+
+fn expect_line(edit connection: listener.Connection, beginning: Str) {
+  line = connection.read_line(100).utf8_lossy()
+  if not line.starts_with(beginning) { panic("expected {beginning}, and got {line}") }
+}
+
+fn append(edit connection: listener.Connection, after: Int, count: Int) {
+  var request = "APPEND {after} {count}\n"
+  for block in after..after + count {
+    record = record_for(block)
+    request.add("{record.size}\n{record}\n")
+  }
+
+  connection.send(request)
+  expect_line(edit connection, "EDITION {after + count} ")
+}
+
+fn ask(edit caller: Notary, edit connection: listener.Connection, requests: Str) {
+  expected = caller.reply_count + requests.count("\n")
+  connection.send(requests)
+  while caller.reply_count < expected { caller.receive(connection.read_some(1 << 20)) }
+}
+
+fn move_to(edit caller: Notary, edit connection: listener.Connection, edition: Int) {
+  ask(edit caller, edit connection, "EXTEND {edition}\n")
+  ask(edit caller, edit connection, caller.edition_confirmation())
+}
+
+fn download(edit caller: Notary, edit connection: listener.Connection, first: Int, count: Int) {
+  ask(edit caller, edit connection, "FETCH {first} {count}\nCONFIRM BLOCKS {first} {count}\n")
+  for block in first..first + count {
+    if caller.records.get(block) != record_for(block).into_bytes() {
+      panic("block {block} is wrong")
+    }
+  }
+}
+
+// Confirms every other block, up to the quota of 100,000 spans.
+fn check_quota(edit connection: listener.Connection) {
+  var caller = Notary.new()
+  move_to(edit caller, edit connection, length)
+  for batch in 0..100 {
+    confirmations = List.filled_by(1_000, i => "CONFIRM BLOCKS {2_000 * batch + 2 * i} 1\n")
+    ask(edit caller, edit connection, confirmations.join(""))
+  }
+
+  connection.send("CONFIRM BLOCKS 200000 1\nCONFIRM BLOCKS 1 1\nCONFIRM BLOCKS 200000 1\n")
+  for reply in ["ERR scattered", "OK", "OK"] { expect_line(edit connection, reply) }
+}
+
+fn main() {
+  port = settings.port("PORT") else panic("PORT isn't set")
+  first_server = start_server(port)
+  var caller = Notary.new()
+  with_connection(port, connection => {
+    connection.send("AUTH {token}\n")
+    expect_line(edit connection, "OK")
+    for after in 0..small_count by 3_000 { append(edit connection, after, 3_000) }
+
+    move_to(edit caller, edit connection, small_count)
+    download(edit caller, edit connection, 70_001, 50_000)
+    append(edit connection, small_count, 8)
+
+    // One byte more than that is too much.
+    connection.send("APPEND {length} 9\n{"1048576\n{record_for(length)}\n".repeat(8)}1\n")
+    expect_line(edit connection, "ERR large")
+  })
+
+  _ = exec.stop(first_server, :kill, 10s)
+  server = start_server(port)
+  with_connection(port, connection => {
+    ask(edit caller, edit connection, caller.resumption())
+    move_to(edit caller, edit connection, length)
+    download(edit caller, edit connection, 0, length)
+  })
+
+  with_connection(port, connection => check_quota(edit connection))
+  _ = tasks.map_index(40, i => with_connection(port, connection => {
+    var other = Notary.new()
+    move_to(edit other, edit connection, length)
+    for part in 0..20 {
+      download(edit other, edit connection, 9_973 * part + 101 * i, 50)
+    }
+  }))
+
+  if exec.stop(server, :term, 10s) is not :exited(0) { panic("the server didn't stop cleanly") }
+}
