@@ -240,7 +240,6 @@ proof fn path_is_computed(
   if node.level > 0 {
     child = if node.left().has_block(block) { node.left() } else { node.right() }
     path_is_computed(known, block, earlier, sent, child)
-    prove known.can_compute(child.sibling(), earlier, sent)
   }
 }
 

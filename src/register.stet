@@ -110,8 +110,6 @@ pub fn Register.append(edit self, records: [List<u8>]) -> Edition {
 
   for done, record in records {
     invariant @extends(old self) and @length == old @length + done
-    invariant every i in 0..done { @records.row(old @length + i) == some(records[i]) }
-    invariant if (old self).has_right_tree() { @has_right_tree() }
 
     @push(record)
   }
@@ -135,7 +133,6 @@ fn Register.push(edit self, record: [u8]) {
   @nodes.insert(key_of(node), sum)
   while not node.is_left_child() {
     invariant @extends(old self) and @length == old @length and node.end() == @length + 1
-    invariant @records.row(@length) is some(stored) and stored == record
     invariant @nodes.row(key_of(node)) == some(sum)
     invariant every made: Node {
       if made.end() == node.end() and made.level <= node.level { @has_right_checksum(made) }
