@@ -4,6 +4,7 @@
 
 - **Who may read, and who may append?** The spec names no accounts. Anyone who can reach the port
   may read the whole register, and only a holder of a token may append.
+- **Is a forged block in scope?** No. The spec asks for ordinary checksums, and roots are not signed.
 - **How long is a caller remembered?** For one connection. A caller that comes back says again what
   it has verified, so the server never leaves out a node that the caller has lost meanwhile.
 - **Is a node that was sent, but not confirmed, sent again?** Not within one reply, where each block
@@ -21,3 +22,16 @@
 4. I can check that a newer edition extends mine, and what I verified under mine still counts.
 5. An append is published whole or not at all, and one that was acknowledged is never lost.
 6. Only the registry can append.
+
+## Other rules
+
+- The server takes a caller's word for what it has verified, apart from comparing an edition's root.
+  A false confirmation only leaves that caller short of nodes.
+- To compare an old root with a newer edition, begin a new connection, and `EXTEND` to the old length
+  first. A connection never goes back to an older edition.
+- A record may be empty, and may hold any bytes.
+- After `ERR down` or no reply, an append may or may not have been published. Send it again: `stale`
+  means that it, or someone else's, got there first, and fetching those blocks shows which.
+- A connection is closed after a minute of silence, or if a request takes over two minutes to arrive.
+- A shutdown cuts off a download that lasts more than a few seconds longer. The caller resumes it.
+- Tokens are read at startup, so withdrawing one takes a restart.

@@ -1,4 +1,158 @@
 # Ranges With Their Proofs
 
 A TCP server that sends any range of a growing register with just the checksum tree nodes that the
-caller still needs to verify it.
+caller still needs to verify it. It also shows that a newer edition extends an older one, so an
+interrupted download can go on in the newer one. The checksums catch accidents, and not forgery.
+
+## Running it
+
+    stet build
+    TOKENS=registry:choose-a-long-secret tmp/main --listen 127.0.0.1:9000 --data data
+
+Anyone who can reach the port may read. `TOKENS` lists those who may append, as
+`name:token,name:token`, and without it nobody may. There's no TLS, so append over a network that
+you trust. From another bash shell:
+
+    ask() { (exec 3<>/dev/tcp/127.0.0.1/9000; printf "$1" >&3; timeout 1 cat <&3); }
+
+The registry publishes three records, and then two more:
+
+    $ ask 'AUTH choose-a-long-secret\nAPPEND 0 3\n3\nash\n5\nbirch\n5\ncedar\nAPPEND 3 2\n7\ndogwood\n3\nelm\n'
+    OK
+    EDITION 3 73d44bd11f94ccc1
+    EDITION 5 cc32adc719456d9c
+
+A notary checks edition 3, and then block 1:
+
+    $ ask 'EXTEND 3\nCONFIRM EDITION 3 73d44bd11f94ccc1\nFETCH 1 1\n'
+    NODE 1 0 5e94fd16cf48efcb
+    NODE 0 2 975d71cfcc09e2b0
+    EDITION 3 73d44bd11f94ccc1
+    OK
+    NODE 0 0 21ee0714614c9af6
+    BLOCK 1 5
+    birch
+    END
+
+It comes back later, says what it has verified, and moves on to edition 5. After that, blocks 2 and
+3 need no nodes at all:
+
+    $ ask 'CONFIRM EDITION 3 73d44bd11f94ccc1\nCONFIRM BLOCKS 1 1\nEXTEND 5\nCONFIRM EDITION 5 cc32adc719456d9c\nFETCH 2 2\n'
+    OK
+    OK
+    NODE 0 3 203d543ebb2baeb4
+    NODE 0 4 f72c0f0f48c6af92
+    EDITION 5 cc32adc719456d9c
+    OK
+    BLOCK 2 5
+    cedar
+    BLOCK 3 7
+    dogwood
+    END
+
+## The tree
+
+Each record is one block, and blocks are numbered from 0. The node `(level, index)` covers the
+2^level blocks that begin at index × 2^level. An edition is the register at a published length, and
+its *peaks* are the largest nodes that fit in it, one for each 1 bit of the length. So the peaks of 7
+are (2, 0), (1, 2) and (0, 6).
+
+| The checksum of | is XXH64 of | with seed |
+|-|-|-|
+| a node at level 0 | its record | 0 |
+| a higher node | its left child and its right child | 1 |
+| an edition, which is its *root* | its length, and its peaks from left to right | 2 |
+
+Each length or checksum in those inputs is 8 bytes, big-endian.
+
+**To check an edition,** compute its peaks from the nodes that you have verified and those that were
+sent, and compare the root. The nodes that are sent cover only blocks after your own edition, so a
+match shows that the new one extends yours.
+
+**To check a block,** take its checksum, and combine that with each node that came with it, in order.
+You arrive at a node that you have verified, and the two must be equal.
+
+After a match, keep every node that you were sent or computed. test/notary.stet is such a caller.
+
+## The protocol
+
+A request is a line. Numbers are decimal, and a checksum is 16 hex digits. Requests may be sent
+without waiting, and are answered in order, but keep reading while you send.
+
+| Request | Reply |
+|-|-|
+| `LATEST` | `EDITION length root` |
+| `ROOT length` | The same, for any published length |
+| `EXTEND length` | `NODE level index checksum` for each node that leads from your edition to that one, and then its `EDITION` line |
+| `CONFIRM EDITION length root` | `OK`. Send it once you have checked that edition, which then becomes yours |
+| `FETCH first count` | For each block, its `NODE` lines, `BLOCK number size`, that many bytes and a newline. Then `END` |
+| `CONFIRM BLOCKS first count` | `OK`. Send it once you have checked those blocks |
+| `AUTH token` | `OK` |
+| `APPEND length count`, and for each record a line with its size, its bytes and a newline | The new `EDITION` line, once it's on disk. `length` has to be the latest, so a retry can't append twice |
+
+A connection begins in the empty edition, with nothing confirmed. **To resume,** confirm each edition
+that you have checked, oldest first, and then each run of blocks. If a block doesn't match, confirm
+those before it, drop the rest of the reply, and fetch again from there.
+
+A refusal is `ERR` and a word. After one of the first five, the server closes the connection.
+
+| Word | Why |
+|-|-|
+| `syntax` | It isn't a request, a count is 0, a number is over 2^48 − 1, or the line is over 1,024 bytes |
+| `denied` | The token is wrong, or an append came without one |
+| `large` | An append has over 3,000 records or 8 MiB, or a record has over 1 MiB |
+| `busy` | The server has no room for another caller, or your address has tried too many tokens |
+| `down` | The disk is full, failing or damaged, or memory is short. It can come between two blocks of a reply |
+| `stale` | An append names a length that isn't the latest |
+| `unpublished` | No edition has that length |
+| `diverged` | The edition of that length has another root, so yours is damaged or of another register |
+| `older` | You have already confirmed a longer edition |
+| `range` | The blocks aren't all in your edition |
+| `scattered` | The connection already has 100,000 separate runs of blocks and earlier editions |
+
+## What's proved
+
+These hold for the functions that choose the nodes (src/knowledge.stet), at every length and after
+any confirmations:
+
+- A block's nodes lead from it to a node that the caller has verified, given that it has checked the
+  blocks before it in the same reply.
+- An edition's nodes let the caller compute each of its peaks, and they cover only newer blocks.
+- No node is chosen that the caller holds or can compute from those it holds.
+- The server takes a new caller to hold nothing. After each block or edition, it takes the caller to
+  hold what it held before and what it was sent, and nothing that it couldn't compute from those and
+  the block. A confirmation is only turned down there at the quota.
+
+These hold for an append (src/register.stet), assuming that the store's tables work as documented:
+
+- It changes no root, node or record that was already stored.
+- Its records become the next blocks, in order, and every node within the new length is stored as the
+  checksum of its record or of its two children.
+
+## What's checked as it runs
+
+The store refuses any change that shrinks the register, or alters or removes a root, node or record.
+
+## What's only tested
+
+- That a root is made from the right peaks, and that the checksums are those in the table above.
+- Parsing, the refusals, and that a reply has the chosen nodes with their stored checksums. A strict
+  caller that shares no code with the server checks generated downloads, with appends and
+  interruptions, and complains of any node too many or too few.
+- That only a token's holder can append, that one of several racing appends wins, and that an append
+  is whole or absent, and kept once it's acknowledged, through crashes, power failures and a bad disk.
+- Each size limit and the quota, and 40 callers at once, on the built program (test/run.stet).
+
+With a million records of 200 bytes, it appended about 55,000 a second and sent about 120,000 a
+second, in about 100 MB of memory. The register is on disk, and the server uses one core.
+
+## The source
+
+| In src/ | |
+|-|-|
+| tree, checksum | The tree's shape, and its checksums |
+| spans, knowledge | What a caller has verified, and which nodes it needs |
+| register | The stored tables, and appending |
+| protocol | Requests and replies on the wire |
+| reading, publishing | The notaries' requests, and the registry's |
+| talk, main | One connection's loop, and starting up |
