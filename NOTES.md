@@ -32,6 +32,7 @@
 - A record may be empty, and may hold any bytes.
 - After `ERR down` or no reply, an append may or may not have been published. Send it again: `stale`
   means that it, or someone else's, got there first, and fetching those blocks shows which.
+- Downloads take turns, and a new caller joins them at once, so none waits for another's to end.
 - A connection is closed after a minute of silence, or if a request takes over two minutes to arrive.
 - A shutdown cuts off a download that lasts more than a few seconds longer. The caller resumes it.
 - Tokens are read at startup, so withdrawing one takes a restart.

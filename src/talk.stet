@@ -13,6 +13,9 @@ pub const options: listener.Options = listener.Options {
   memory_per_connection: 3 << 20,  // a full set of spans, and a reply with the largest record
   request_read_timeout: 2m,
   shutdown_timeout: 4s,
+  // One fast download keeps the core busy, so a caller that waited for a lull could wait for all of
+  // it. Downloads take turns by the batch, and a newcomer just joins them.
+  queues_new_callers: false,
 }
 
 // What the server remembers about a caller, for as long as its connection lasts.

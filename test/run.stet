@@ -89,6 +89,63 @@ fn check_quota(edit connection: listener.Connection) {
   for reply in ["ERR scattered", "OK", "OK"] { expect_line(edit connection, reply) }
 }
 
+// How far some downloads have got.
+shared port Progress = Downloads { add, size, finish, is_finished }
+
+type Downloads { received: Int = 0, has_one_ended: Bool = false }
+
+fn Downloads.add(edit self, size: Int) { @received += size }
+fn Downloads.size(self) -> Int { @received }
+fn Downloads.finish(edit self) { @has_one_ended = true }
+fn Downloads.is_finished(self) -> Bool { @has_one_ended }
+
+// Fetches the small records three times, which is far more than the sockets' buffers hold, and
+// reads them as fast as they come.
+fn download_unchecked(edit connection: listener.Connection) {
+  var caller = Notary.new()
+  move_to(edit caller, edit connection, length)
+  connection.send("FETCH 0 {small_count}\n".repeat(3) + "CONFIRM BLOCKS 0 1\n")
+  var tail = List<u8>()
+  while not tail.ends_with("END\nOK\n") {
+    bytes = connection.read_some(1 << 20)
+    Progress.add(bytes.size)
+    tail = tail.last_items(7) + bytes.last_items(7)
+  }
+
+  Progress.finish()
+}
+
+// Connects again and again until a download ends, and returns the longest wait for a reply. That's
+// in bytes that the downloads got meanwhile, so it's the same on a slow machine.
+fn longest_wait(port: net.Port) -> Int {
+  var longest = 0
+  while not Progress.is_finished() {
+    before = Progress.size()
+    with_connection(port, connection => {
+      connection.send("LATEST\n")
+      expect_line(edit connection, "EDITION {length} ")
+    })
+
+    longest = max(longest, Progress.size() - before)
+  }
+
+  longest
+}
+
+fn check_newcomers_are_served(port: net.Port, download_count: Int) {
+  with Progress = Downloads {} {
+    (_, longest) = tasks.all(
+      () => tasks.each_index(download_count, _ => {
+        with_connection(port, connection => download_unchecked(edit connection))
+      }),
+      () => longest_wait(port),
+    )
+    if longest > Progress.size() / 3 {
+      panic("a new caller waited for {longest} of the {Progress.size()} bytes that others fetched")
+    }
+  }
+}
+
 fn main() {
   port = settings.port("PORT") else panic("PORT isn't set")
   first_server = start_server(port)
@@ -123,6 +180,9 @@ fn main() {
       download(edit other, edit connection, 9_973 * part + 101 * i, 50)
     }
   }))
+
+  // The wait depends on just when a caller arrives, so this tries more than one load.
+  for download_count in [1, 2] { check_newcomers_are_served(port, download_count) }
 
   if exec.stop(server, :term, 10s) is not :exited(0) { panic("the server didn't stop cleanly") }
 }
