@@ -11,7 +11,9 @@ interrupted download can go on in the newer one. The checksums catch accidents, 
 
 Anyone who can reach the port may read. `TOKENS` lists those who may append, as
 `name:token,name:token`, and without it nobody may. There's no TLS, so append over a network that
-you trust. From another bash shell:
+you trust. Make each token random and at least 16 bytes long, since guesses are hardly limited: a
+public address gets 30 wrong tries at shorter tokens and then one every 2 seconds, and there's no
+limit on longer ones, or for a local or private address. From another bash shell:
 
     ask() { (exec 3<>/dev/tcp/127.0.0.1/9000; printf "$1" >&3; timeout 1 cat <&3); }
 
@@ -94,14 +96,16 @@ A connection begins in the empty edition, with nothing confirmed. **To resume,**
 that you have checked, oldest first, and then each run of blocks. If a block doesn't match, confirm
 those before it, drop the rest of the reply, and fetch again from there.
 
-A refusal is `ERR` and a word. After one of the first five, the server closes the connection.
+A refusal is `ERR` and a word. After one of the first five, the server closes the connection. A
+connection that begins as HTTP, TLS or STUN does is closed with no reply, since a web page can make
+a browser send those.
 
 | Word | Why |
 |-|-|
 | `syntax` | It isn't a request, a count is 0, a number is over 2^48 − 1, or the line is over 1,024 bytes |
 | `denied` | The token is wrong, or an append came without one |
 | `large` | An append has over 3,000 records or 8 MiB, or a record has over 1 MiB |
-| `busy` | The server has no room for another caller, or your address has tried too many tokens |
+| `busy` | The server has no room for another caller, or your public address has tried too many short tokens |
 | `down` | The disk is full, failing or damaged, or memory is short. It can come between two blocks of a reply |
 | `stale` | An append names a length that isn't the latest |
 | `unpublished` | No edition has that length |
@@ -141,7 +145,9 @@ The store refuses any change that shrinks the register, or alters or removes a r
   interruptions, and complains of any node too many or too few.
 - That only a token's holder can append, that one of several racing appends wins, and that an append
   is whole or absent, and kept once it's acknowledged, through crashes, power failures and a bad disk.
-- Each size limit and the quota, and 40 callers at once, on the built program (test/run.stet).
+- The time limits, the limit on guesses, and that a damaged table file ends a reply between blocks.
+- Each size limit, the quota, a full server, 40 callers at once, and that a new caller is served
+  during others' downloads, on the built program (test/run.stet).
 
 With a million records of 200 bytes, it appended about 55,000 a second and sent about 120,000 a
 second, in about 100 MB of memory. The register is on disk, and the server uses one core.

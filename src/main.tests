@@ -1,7 +1,12 @@
 // These tests run the real main on a simulated network, disk and clock.
+import fake_net
+import net
+import sim
 import tasks
+import server/listener
 import server/scenarios {
-  checkpoint, close, power_loss, send_sigterm, set_disk_fault, start, write_bytes,
+  checkpoint, close, power_loss, send_sigterm, set_disk_fault, start, wait, write_bytes,
+  write_bytes_until,
 }
 import /test/notary { Notary }
 
@@ -67,6 +72,55 @@ test "a shutdown doesn't wait for an idle caller" {
   })
 }
 
+test "a web page's request is closed with no reply, and the lines after it aren't run" {
+  with_server(() => {
+    start_line = each("GET / HTTP/1.1", "POST /form HTTP/1.1")
+    requests = "{start_line}\r\nAUTH {token}\n{append_request(0, "fir")}"
+    reply = write_bytes("browser", requests, 10s)
+    expect reply.bytes().is_empty() and reply.is_closed()
+    expect send("notary", "LATEST\n") == empty_edition
+  })
+}
+
+// ## Time limits
+
+// Listens for this long, in which the server mustn't say anything.
+fn is_closed_within(connection: Str, time: Duration) -> Bool {
+  reply = write_bytes(connection, "", time)
+  expect reply.bytes().is_empty()
+  reply.is_closed()
+}
+
+test "a connection is closed after a minute of silence, between requests or within one" {
+  with_server(() => {
+    sign_in("registry")
+    expect not is_closed_within("registry", 58s)
+
+    // Each request starts the minute again.
+    unfinished = each("", "LAT", "APPEND 0 2\n3\nash\n")
+    expect send("registry", "LATEST\n{unfinished}") == empty_edition
+    expect not is_closed_within("registry", 58s)
+    expect is_closed_within("registry", 4s)
+    expect send("notary", "LATEST\n") == empty_edition
+  })
+}
+
+test "a request has two minutes to arrive, however steadily it comes" {
+  with_server(() => {
+    sign_in("registry")
+    for piece in ["APPEND 0 3\n", "3\nash\n", "5\nbirch\n"] {
+      expect write_bytes("registry", piece, 39s).end is :gave_up
+    }
+
+    if each(true, false) {
+      expect send("registry", "5\ncedar\n") == edition_3
+    } else {
+      expect write_bytes("registry", "5\nced", 5s).is_closed()
+      expect send("notary", "LATEST\n") == empty_edition
+    }
+  })
+}
+
 // ## Appending
 
 test "each published length keeps its root, through appends and a power failure" {
@@ -84,6 +138,35 @@ test "only a caller that has signed in can append" {
     expect_final_refusal("stranger", append_request(5, "fir"), "denied")
     expect_final_refusal("guesser", "AUTH {token}x\n{append_request(5, "fir")}", "denied")
     expect send("notary", "LATEST\n") == edition_5
+  })
+}
+
+// Tries a token on a new connection from this address, and returns the reply's line.
+fn try_token(address: Str, attempt: Str) -> Text {
+  fake_net.at(address)
+  socket = net.connect("127.0.0.1", 8090)
+  var connection = listener.wrap_outgoing(socket.id(), 10s)
+  connection.send("AUTH {attempt}\n")
+  connection.read_line(100).utf8_lossy()
+}
+
+test "a public address gets 30 tries at a short token, and can't lock out a long one" {
+  with_server(() => {
+    for n in 0..30 { expect try_token("8.8.4.4", "guess-{n}") == "ERR denied" }
+
+    expect try_token("8.8.4.4", "guess") == "ERR busy"
+    expect try_token("8.8.8.8", "guess") == "ERR denied"
+    expect try_token("8.8.4.4", "{token}x") == "ERR denied"
+    expect try_token("8.8.4.4", token) == "OK"
+    wait(2s)
+    expect try_token("8.8.4.4", "guess") == "ERR denied"
+  })
+}
+
+test "a local or private address gets any number of tries" {
+  with_server(() => {
+    address = each("127.0.0.1", "192.168.0.7")
+    for n in 0..40 { expect try_token(address, "guess-{n}") == "ERR denied" }
   })
 }
 
@@ -336,6 +419,80 @@ test "a download goes on in a newer edition, after the server has lost power" {
     caller.move_to("after", 5_000)
     caller.download("after", done, 5_000 - done)  // This takes several batches.
     expect caller.records.size == 5_000
+  })
+}
+
+// Changes a byte of this text, which has to be in one of the store's table files.
+fn damage_on_disk(text: Str) {
+  scenarios.main_host().edit_disk(disk => {
+    for path in disk.files.keys().filter(it => it.ends_with(".table")) {
+      edit contents = disk.files[path]
+      if contents.find_bytes(text) is some(at) {
+        contents[at] ^= 1
+        return
+      }
+    }
+
+    panic("no table file has that text")
+  })
+}
+
+test "a damaged disk ends a reply between two blocks, and the server goes on" {
+  with_server(() => {
+    sign_in("registry")
+    publish(0, 3_000)
+    expect send("registry", append_request(3_000, "Quixotic-jumble")).starts_with("EDITION")
+    publish(3_001, 6_000)
+    latest = send("registry", "LATEST\n")
+    wait(5m)  // The store moves its rows from its log to a table file.
+    send_sigterm()
+    damage_on_disk("xotic-ju")
+    start([])
+
+    var caller = Notary.new()
+    caller.move_to("notary", 6_000)
+    sim.allow_panics(1)  // The store gives up the read by stopping the task that it runs in.
+    reply = write_bytes("notary", "FETCH 0 6000\nLATEST\n", 10s)
+    expect reply.is_closed()
+
+    // What came before the refusal is whole blocks, and they check out.
+    blocks = reply.bytes().strip_suffix("ERR down\n") else panic("it wasn't refused")
+    caller.receive(blocks)
+    done = caller.records.size
+    expect 0 < done <= 3_000
+    expect blocks.ends_with("\n{record_for(done - 1)}\n")
+
+    caller.ask("again", caller.resumption())
+    caller.download("again", 0, done)
+    expect send("again", "LATEST\n") == latest
+  })
+}
+
+test "a shutdown gives a download a few seconds, and then cuts it off for the caller to resume" {
+  with_server(() => {
+    sign_in("registry")
+    for after in 0..9_000 by 3_000 { publish(after, after + 3_000) }
+
+    var caller = Notary.new()
+    caller.move_to("before", 9_000)
+
+    // This connection stops reading, with most of the reply still to come.
+    socket = net.connect("127.0.0.1", 8090)
+    var stalled = listener.wrap_outgoing(socket.id(), 10s)
+    stalled.send("{caller.resumption()}FETCH 0 9000\n")
+    caller.receive(stalled.read_exact(20_000))
+    done = caller.records.size
+    expect 0 < done < 9_000
+
+    since = checkpoint()
+    send_sigterm()
+    expect since.exit_codes() == [0]
+    expect 3_000 <= checkpoint().at - since.at <= 4_000
+
+    start([])
+    caller.hang_up()
+    caller.ask("after", caller.resumption())
+    caller.download("after", done, 9_000 - done)
   })
 }
 

@@ -17,10 +17,13 @@ fn record_for(block: Int) -> Text {
   if block < small_count { "deed {block}" } else { "{block % 10}".repeat(1 << 20) }
 }
 
-fn start_server(port: net.Port) -> exec.Child {
+fn start_server(port: net.Port, memory: Setting = "1G") -> exec.Child {
   program = Env.get("PROGRAM") else panic("PROGRAM isn't set")
   command = exec.any_program(program, ["--listen", "127.0.0.1:{port}"])
-  variables = [exec.EnvVar { name: "TOKENS", value: "registry:{token}" }]
+  variables = [
+    exec.EnvVar { name: "TOKENS", value: "registry:{token}" },
+    exec.EnvVar { name: "STET_MEMORY", value: memory },
+  ]
   :started(server) = exec.start(command, exec.Start {
     output: :pipe,
     error: :inherit,
@@ -79,7 +82,7 @@ fn download(edit caller: Notary, edit connection: listener.Connection, first: In
 // Confirms every other block, up to the quota of 100,000 spans.
 fn check_quota(edit connection: listener.Connection) {
   var caller = Notary.new()
-  move_to(edit caller, edit connection, length)
+  move_to(edit caller, edit connection, small_count)
   for batch in 0..100 {
     confirmations = List.filled_by(1_000, i => "CONFIRM BLOCKS {2_000 * batch + 2 * i} 1\n")
     ask(edit caller, edit connection, confirmations.join(""))
@@ -87,6 +90,29 @@ fn check_quota(edit connection: listener.Connection) {
 
   connection.send("CONFIRM BLOCKS 200000 1\nCONFIRM BLOCKS 1 1\nCONFIRM BLOCKS 200000 1\n")
   for reply in ["ERR scattered", "OK", "OK"] { expect_line(edit connection, reply) }
+
+  // A newer edition needs a span too, and until there's room the caller stays in its own.
+  ask(edit caller, edit connection, "EXTEND {length}\n")
+  connection.send("{caller.edition_confirmation()}FETCH {small_count} 1\n")
+  for reply in ["ERR scattered", "ERR range"] { expect_line(edit connection, reply) }
+
+  ask(edit caller, edit connection, "CONFIRM BLOCKS 3 1\n{caller.edition_confirmation()}")
+  download(edit caller, edit connection, small_count, 1)
+}
+
+// Holds connections open until a server with little memory turns one away, and returns how many
+// it took. Each of those is still served afterward.
+fn fill_up(port: net.Port, held: Int = 0) -> Int {
+  if held > 20 { panic("no caller was turned away") }
+  socket = net.connect("127.0.0.1", port)
+  var connection = listener.wrap_outgoing(socket.id(), 60s)
+  connection.send("LATEST\n")
+  if connection.read_line(100) == "ERR busy" { return held }
+
+  count = fill_up(port, held + 1)
+  connection.send("LATEST\n")
+  expect_line(edit connection, "EDITION {length} ")
+  count
 }
 
 // How far some downloads have got.
@@ -185,4 +211,8 @@ fn main() {
   for download_count in [1, 2] { check_newcomers_are_served(port, download_count) }
 
   if exec.stop(server, :term, 10s) is not :exited(0) { panic("the server didn't stop cleanly") }
+
+  // Half of the memory is for callers, at 3 MiB each.
+  _small_server = start_server(port, memory: "64M")
+  if fill_up(port) != 10 { panic("64 MiB should have room for 10 callers") }
 }
