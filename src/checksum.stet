@@ -17,11 +17,27 @@ pub fn of_pair(left: Checksum, right: Checksum) -> Checksum {
   xxh.xxh64(concat([left.be_bytes(), right.be_bytes()]), pair_seed)
 }
 
-// An edition's root covers its length and its peaks, from left to right.
+// An edition's root, as README.md defines it: of its length and then each of its peaks, in order.
+pub spec fn expected_root(length: Size, peaks: [Checksum]) -> Checksum {
+  opaque
+
+  xxh.xxh64_spec(root_input(length, peaks), 2)
+}
+
+spec fn root_input(length: Size, peaks: [Checksum]) -> [u8] {
+  big_endian_bytes(length, 8) + peaks.flat_map(peak => big_endian_bytes(peak, 8))
+}
+
 pub fn of_edition(length: Size, peaks: [Checksum]) -> Checksum {
+  claim result == expected_root(length, peaks)
+
   var input = List<u8>()
   input.put_be64(u64(length))
-  for peak in peaks { input.put_be64(peak) }
+  for done, peak in peaks {
+    invariant input == root_input(length, peaks[..done])
+
+    input.put_be64(peak)
+  }
 
   xxh.xxh64(input, root_seed)
 }

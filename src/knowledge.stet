@@ -86,8 +86,9 @@ pub fn Knowledge.nodes_to_extend(self, length: Length) -> List<Node> {
   // caller's own edition.
   claim every node in result { @edition <= node.start() and node.end() <= length }
 
-  // **No more.** It neither holds any of them nor can compute one.
+  // **No more.** It neither holds any of them nor can compute one, and none comes twice.
   claim every node in result { not @can_compute(node, no_blocks, []) }
+  claim tree.is_highest_first(result)
 
   nodes = tree.cover(@edition, length)
   prove every peak: Node {

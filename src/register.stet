@@ -58,6 +58,16 @@ spec fn Register.has_right_tree(self) -> Bool {
   }
 }
 
+// The checksum that's stored for a node. In a right tree, each node within the length has one.
+pub spec fn Register.stored_checksum(self, node: Node) -> Checksum {
+  @nodes.row(key_of(node)) else 0
+}
+
+// The root that the stored nodes give a length: that length, and its peaks from left to right.
+spec fn Register.root_from_peaks(self, length: Length) -> Checksum {
+  checksum.expected_root(length, tree.peaks(length).map(peak => @stored_checksum(peak)))
+}
+
 pub proof fn the_empty_tree_is_right() { claim Register {}.has_right_tree() }
 
 // Whether everything that `earlier` has stored is still there, unchanged.
@@ -93,6 +103,19 @@ pub fn Register.checksum_at(self, node: Node) -> Checksum {
   @nodes.get(key_of(node)) else panic("every node within the length is stored")
 }
 
+fn Register.checksums_at(self, nodes: [Node]) -> List<Checksum> {
+  claim result == nodes.map(node => @stored_checksum(node))
+
+  var sums = List<Checksum>()
+  for done, node in nodes {
+    invariant sums == nodes[..done].map(it => @stored_checksum(it))
+
+    sums.push(@checksum_at(node))
+  }
+
+  sums
+}
+
 // ## Appending
 
 // Adds the records, and publishes the new length.
@@ -106,7 +129,10 @@ pub fn Register.append(edit self, records: [List<u8>]) -> Edition {
   claim @length == old @length + records.size
   claim every i, record in records { @records.row(old @length + i) == some(record) }
   claim if (old self).has_right_tree() { @has_right_tree() }
+
+  // The new length is published, with the root of its peaks.
   claim result.length == @length and @roots.row(@length) == some(result.root)
+  claim result.root == @root_from_peaks(@length)
 
   for done, record in records {
     invariant @extends(old self) and @length == old @length + done
@@ -114,8 +140,7 @@ pub fn Register.append(edit self, records: [List<u8>]) -> Edition {
     @push(record)
   }
 
-  peaks = tree.peaks(@length).map(peak => @checksum_at(peak))
-  root = checksum.of_edition(@length, peaks)
+  root = checksum.of_edition(@length, @checksums_at(tree.peaks(@length)))
   @roots.insert(@length, root)
   Edition { length: @length, root }
 }

@@ -87,15 +87,28 @@ pub spec fn Node.is_largest_in(self, start: Int, end: Int) -> Bool {
     and not (start <= @parent().start() and @parent().end() <= end)
 }
 
+// Whether the nodes go down by level, and from left to right within one. So none comes twice.
+pub spec fn is_highest_first(nodes: [Node]) -> Bool {
+  every i in 0..nodes.size {
+    every j in i + 1..nodes.size {
+      nodes[i].level > nodes[j].level
+        or (nodes[i].level == nodes[j].level and nodes[i].index < nodes[j].index)
+    }
+  }
+}
+
 // Returns the fewest nodes that cover just the blocks between two positions, the highest first.
 pub fn cover(start: Length, end: Length) -> List<Node> {
   claim every node: Node { result.has(node) == node.is_largest_in(start, end) }
+  claim is_highest_first(result)
 
   var nodes = List<Node>()
   for level in reverse 0..top_level {
     invariant every node: Node {
       nodes.has(node) == (node.level >= level and node.is_largest_in(start, end))
     }
+
+    invariant is_highest_first(nodes)
 
     // Of this level's nodes that fit, only the first and the last can lack a sibling that fits too.
     first = start.ceil_div(1 << level)
@@ -109,7 +122,33 @@ pub fn cover(start: Length, end: Length) -> List<Node> {
 }
 
 // Returns an edition's peaks, from left to right.
-pub fn peaks(length: Length) -> List<Node> { cover(0, length) }
+pub fn peaks(length: Length) -> List<Node> {
+  claim every node: Node { result.has(node) == node.is_largest_in(0, length) }
+  claim every i in 0..result.size {
+    every j in i + 1..result.size { result[i].end() <= result[j].start() }
+  }
+
+  nodes = cover(0, length)
+  prove every i in 0..nodes.size {
+    every j in i + 1..nodes.size { nodes[i].end() <= nodes[j].start() }
+  } by {
+    higher_peak_is_earlier(nodes[i], nodes[j], length)
+  }
+
+  nodes
+}
+
+proof fn higher_peak_is_earlier(first: Node, second: Node, length: Length) {
+  require first.is_largest_in(0, length) and second.is_largest_in(0, length)
+  require first.level > second.level or (first.level == second.level and first.index < second.index)
+
+  claim first.end() <= second.start()
+
+  if first.level > second.level and second.start() < first.end() {
+    holder = Node { level: first.level, index: second.start() / (1 << first.level) }
+    nodes_nest(second.parent(), holder, second.start())
+  }
+}
 
 // Two nodes that have a block in common lie one inside the other.
 pub proof fn nodes_nest(inner: Node, outer: Node, block: Length) {

@@ -34,6 +34,10 @@ fn start_server(port: net.Port, memory: Setting = "1G") -> exec.Child {
   server
 }
 
+fn stop_server(take server: exec.Child) {
+  if exec.stop(server, :term, 10s) is not :exited(0) { panic("the server didn't stop cleanly") }
+}
+
 fn with_connection(
   port: net.Port,
   talk: fn(edit listener.Connection) fails listener.EndReason | notary.Complaint,
@@ -210,9 +214,10 @@ fn main() {
   // The wait depends on just when a caller arrives, so this tries more than one load.
   for download_count in [1, 2] { check_newcomers_are_served(port, download_count) }
 
-  if exec.stop(server, :term, 10s) is not :exited(0) { panic("the server didn't stop cleanly") }
+  stop_server(server)
 
   // Half of the memory is for callers, at 3 MiB each.
-  _small_server = start_server(port, memory: "64M")
+  small_server = start_server(port, memory: "64M")
   if fill_up(port) != 10 { panic("64 MiB should have room for 10 callers") }
+  stop_server(small_server)
 }
