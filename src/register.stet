@@ -35,6 +35,17 @@ pub Register is saved_state.Stored {
 
     roots_stay = after.roots.all_old_rows(before.roots, _ => false)
     tx.guard_rule("a root is never changed or removed", roots_stay)
+
+    has_grown = after.length > before.length
+    roots_are_new =
+      after.roots.all_changes(before.roots, (length, _, _) => has_grown and length == after.length)
+    tx.guard_rule("only the length that a change grows to gets a root", roots_are_new)
+
+    // These never run. They're proved for every change that the program can make.
+    if not tx.skips_proof {
+      proved require if before.is_sound() { after.is_sound() }
+      proved require after.follows(before)
+    }
   }
 }
 
@@ -68,7 +79,31 @@ spec fn Register.root_from_peaks(self, length: Length) -> Checksum {
   checksum.expected_root(length, tree.peaks(length).map(peak => @stored_checksum(peak)))
 }
 
-pub proof fn the_empty_tree_is_right() { claim Register {}.has_right_tree() }
+// Whether the latest length is published, and each root is that of a length within the register.
+spec fn Register.has_right_roots(self) -> Bool {
+  (@length == 0 or @roots.row(@length) is not none) and every length: Int {
+    if @roots.row(length) is some(root) {
+      1 <= length <= @length and root == @root_from_peaks(length)
+    }
+  }
+}
+
+// Whether there's no record or node beyond the length, where it would be in an append's way.
+spec fn Register.has_no_strays(self) -> Bool {
+  (every block: Int {
+    if @records.row(block) is not none { 0 <= block < @length }
+  })
+    and every key: NodeKey {
+      if @nodes.row(key) is not none { key.0 <= @length }
+    }
+}
+
+// What's true of every saved register: of a new one, and by `rules` after each change.
+pub spec fn Register.is_sound(self) -> Bool {
+  @has_right_tree() and @has_right_roots() and @has_no_strays()
+}
+
+pub proof fn the_empty_register_is_sound() { claim Register {}.is_sound() }
 
 // Whether everything that `earlier` has stored is still there, unchanged.
 spec fn Register.extends(self, earlier: Register) -> Bool {
@@ -81,6 +116,29 @@ spec fn Register.extends(self, earlier: Register) -> Bool {
     and (every length: Int {
       if earlier.roots.row(length) is some(root) { @roots.row(length) == some(root) }
     })
+}
+
+// Whether it extends `earlier`, and has published none of the lengths that `earlier` passed over.
+spec fn Register.follows(self, earlier: Register) -> Bool {
+  @extends(earlier) and @length >= earlier.length and every length: Int {
+    if length != @length or length == earlier.length {
+      @roots.row(length) == earlier.roots.row(length)
+    }
+  }
+}
+
+// Growing doesn't change the root that an earlier length's peaks give it.
+proof fn old_peaks_stay(earlier: Register, later: Register, length: Length) {
+  require earlier.has_right_tree() and later.extends(earlier) and length <= earlier.length
+
+  claim later.root_from_peaks(length) == earlier.root_from_peaks(length)
+
+  prove every peak in tree.peaks(length) {
+    later.stored_checksum(peak) == earlier.stored_checksum(peak)
+  }
+
+  prove tree.peaks(length).map(peak => later.stored_checksum(peak))
+    == tree.peaks(length).map(peak => earlier.stored_checksum(peak))
 }
 
 // ## Reading
@@ -123,7 +181,8 @@ pub fn Register.append(edit self, records: [List<u8>]) -> Edition {
   require 1 <= records.size <= tree.max_length - @length
 
   // **Earlier editions.** No root, node or record that was already stored is changed.
-  claim @extends(old self)
+  claim @follows(old self)
+  claim if (old self).is_sound() { @is_sound() }
 
   // The records become the next blocks, in order, and the tree covers them.
   claim @length == old @length + records.size
@@ -136,12 +195,26 @@ pub fn Register.append(edit self, records: [List<u8>]) -> Edition {
 
   for done, record in records {
     invariant @extends(old self) and @length == old @length + done
+    invariant identical(@roots, old @roots)
+    invariant if (old self).has_no_strays() { @has_no_strays() }
 
     @push(record)
   }
 
   root = checksum.of_edition(@length, @checksums_at(tree.peaks(@length)))
   @roots.insert(@length, root)
+  prove if (old self).is_sound() {
+    every length in 0..=old @length {
+      @root_from_peaks(length) == (old self).root_from_peaks(length)
+    }
+  } by {
+    prove every length in 0..=old @length {
+      @root_from_peaks(length) == (old self).root_from_peaks(length)
+    } by {
+      old_peaks_stay(old self, self, length)
+    }
+  }
+
   Edition { length: @length, root }
 }
 
@@ -152,6 +225,7 @@ fn Register.push(edit self, record: [u8]) {
   claim @extends(old self) and @length == old @length + 1
   claim @records.row(old @length) is some(stored) and stored == record
   claim if (old self).has_right_tree() { @has_right_tree() }
+  claim if (old self).has_no_strays() { @has_no_strays() }
 
   var node = tree.leaf(@length), sum = checksum.of_block(record)
   @records.insert(@length, record)
@@ -159,6 +233,10 @@ fn Register.push(edit self, record: [u8]) {
   while not node.is_left_child() {
     invariant @extends(old self) and @length == old @length and node.end() == @length + 1
     invariant @nodes.row(key_of(node)) == some(sum)
+    invariant every key: NodeKey {
+      if key.0 != @length + 1 { @nodes.row(key) == (old @nodes).row(key) }
+    }
+
     invariant every made: Node {
       if made.end() == node.end() and made.level <= node.level { @has_right_checksum(made) }
     }

@@ -69,4 +69,15 @@ test "the store lets a change add to the register, and do nothing else" {
   expect not is_allowed(register => register.nodes.put(key_of(tree.leaf(0)), 0))
   expect not is_allowed(register => register.roots.put(3, 0))
   expect not is_allowed(register => register.roots.remove(3))
+  expect not is_allowed(register => register.records.remove(0))
+  expect not is_allowed(register => register.nodes.remove(key_of(tree.leaf(0))))
+}
+
+test "the store doesn't let a change publish a length that was passed over, or not reached" {
+  length = each(0, 2, 4, 6)
+  does_grow = each(false, true)
+  expect not is_allowed(register => {
+    if does_grow { _ = register.append(records("dogwood elm")) }
+    register.roots.put(length, 0)
+  })
 }
