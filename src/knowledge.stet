@@ -29,6 +29,13 @@ const no_blocks = Span { start: 0, end: 0 }
 pub fn blocks_before(block: Length, reply: Span) -> Span {
   require reply.start <= block
 
+  // It stands for each block of the reply before this one, and for no other.
+  claim every start: Size, end: Size {
+    if start < end {
+      result.meets(start, end) == (max(start, reply.start) < min(end, block))
+    }
+  }
+
   if block == reply.start { no_blocks } else { Span { start: reply.start, end: block } }
 }
 
@@ -143,6 +150,9 @@ pub fn Knowledge.confirm_edition(edit self, length: Length) -> Bool {
 pub fn Knowledge.nodes_for_block(self, block: Length, earlier: Span) -> List<Node> {
   require block < @edition
 
+  claim never panics
+  claim terminates
+
   // **Enough.** With these, the caller climbs from the block to a node that it has verified.
   claim climb(block, result) is some(top) and @holds(top, earlier)
 
@@ -155,6 +165,8 @@ pub fn Knowledge.nodes_for_block(self, block: Length, earlier: Span) -> List<Nod
 
   var node = tree.leaf(block), siblings = List<Node>()
   while not @has_opened(node.parent(), earlier) {
+    decreases tree.top_level - node.level
+    invariant siblings.size == node.level
     invariant climb(block, siblings) == some(node) and node.end() <= @edition
     invariant every sent in siblings {
       not @can_compute(sent, earlier, []) and sent.end() <= @edition

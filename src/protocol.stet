@@ -88,11 +88,17 @@ pub fn edition_line(edition: Edition) -> Text {
   "EDITION {edition.length} {edition.root.hex(16)}\n"
 }
 
-pub fn put_node(edit out: List<u8>, node: Node, sum: Checksum) {
-  out.extend("NODE {node.level} {node.index} {sum.hex(16)}\n")
+pub fn node_line(node: Node, sum: Checksum) -> Text {
+  "NODE {node.level} {node.index} {sum.hex(16)}\n"
+}
+
+pub spec fn framed_block(block: Length, record: [u8]) -> [u8] {
+  "BLOCK {block} {record.size}\n".bytes + record + ['\n']
 }
 
 pub fn put_block(edit out: List<u8>, block: Length, record: [u8]) {
+  claim out == old out + framed_block(block, record)
+
   out.extend("BLOCK {block} {record.size}\n")
   out.extend(record)
   out.push('\n')

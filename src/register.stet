@@ -74,14 +74,20 @@ pub spec fn Register.stored_checksum(self, node: Node) -> Checksum {
   @nodes.row(key_of(node)) else 0
 }
 
+pub spec fn Register.stored_record(self, block: Length) -> [u8] { @records.row(block) else [] }
+
 // The root that the stored nodes give a length: that length, and its peaks from left to right.
-spec fn Register.root_from_peaks(self, length: Length) -> Checksum {
+pub spec fn Register.root_from_peaks(self, length: Length) -> Checksum {
   checksum.expected_root(length, tree.peaks(length).map(peak => @stored_checksum(peak)))
+}
+
+pub spec fn Register.is_published(self, length: Length) -> Bool {
+  length == 0 or @roots.row(length) is not none
 }
 
 // Whether the latest length is published, and each root is that of a length within the register.
 spec fn Register.has_right_roots(self) -> Bool {
-  (@length == 0 or @roots.row(@length) is not none) and every length: Int {
+  @is_published(@length) and every length: Int {
     if @roots.row(length) is some(root) {
       1 <= length <= @length and root == @root_from_peaks(length)
     }
@@ -145,6 +151,11 @@ proof fn old_peaks_stay(earlier: Register, later: Register, length: Length) {
 
 // Returns none if that length was never published. The empty register counts as published.
 pub fn Register.edition(self, length: Length) -> Edition? {
+  claim (result is not none) == @is_published(length)
+  claim if result is some(edition) {
+    edition.length == length and if @is_sound() { edition.root == @root_from_peaks(length) }
+  }
+
   root = if length == 0 { checksum.of_edition(0, []) } else { try @roots.get(length) }
   Edition { length, root }
 }
@@ -154,10 +165,14 @@ pub fn Register.latest(self) -> Edition {
 }
 
 pub fn Register.record(self, block: Length) -> List<u8> {
+  claim result == @stored_record(block)
+
   @records.get(block) else panic("every block below the length is stored")
 }
 
 pub fn Register.checksum_at(self, node: Node) -> Checksum {
+  claim result == @stored_checksum(node)
+
   @nodes.get(key_of(node)) else panic("every node within the length is stored")
 }
 
