@@ -48,7 +48,7 @@ fn Knowledge.has_opened(self, node: Node, earlier: Span) -> Bool {
 }
 
 // Whether the caller has a verified checksum for the node.
-spec fn Knowledge.holds(self, node: Node, earlier: Span) -> Bool {
+pub spec fn Knowledge.holds(self, node: Node, earlier: Span) -> Bool {
   node.level < tree.top_level and node.end() <= @edition and @has_opened(node.parent(), earlier)
 }
 
@@ -71,7 +71,7 @@ spec fn Knowledge.lacks_for(self, block: Length, node: Node, earlier: Span) -> B
 
 // The node that a caller reaches by combining a block with each of `sent` in turn. It's none unless
 // each is the sibling of the node reached so far.
-spec fn climb(block: Length, sent: [Node]) -> Node? {
+pub spec fn climb(block: Length, sent: [Node]) -> Node? {
   last = sent.last() else return tree.leaf(block)
   node = try climb(block, sent[..sent.size - 1])
   if node.level < tree.top_level and last == node.sibling() { node.parent() } else { none }

@@ -55,12 +55,12 @@ pub Register is saved_state.Stored {
 spec fn Register.has_right_checksum(self, node: Node) -> Bool {
   sum = @nodes.row(key_of(node)) else return false
   if node.level == 0 {
-    return @records.row(node.index) is some(record) and sum == checksum.of_block(record)
+    return @records.row(node.index) is some(record) and sum == checksum.expected_block(record)
   }
 
   @nodes.row(key_of(node.left())) is some(left)
     and @nodes.row(key_of(node.right())) is some(right)
-    and sum == checksum.of_pair(left, right)
+    and sum == checksum.expected_pair(left, right)
 }
 
 spec fn Register.has_right_tree(self) -> Bool {
