@@ -92,9 +92,12 @@ without waiting, and are answered in order, but keep reading while you send.
 | `AUTH token` | `OK` |
 | `APPEND length count`, and for each record a line with its size, its bytes and a newline | The new `EDITION` line, once it's on disk. `length` has to be the latest, so a retry can't append twice |
 
-A connection begins in the empty edition, with nothing confirmed. **To resume,** confirm each edition
-that you have checked, oldest first, and then each run of blocks. If a block doesn't match, confirm
+A connection begins in the empty edition, with nothing confirmed. If a block doesn't match, confirm
 those before it, drop the rest of the reply, and fetch again from there.
+
+**To resume,** confirm each edition that you have checked, oldest first, and then each run of blocks,
+in any order. Over 100,000 such requests may be refused as `scattered`. To need fewer, leave out any
+earlier edition if you have checked its last block, or the block after that.
 
 A refusal is `ERR` and a word. After one of the first five, the server closes the connection. A
 connection that begins as HTTP, TLS or STUN does is closed with no reply, since a web page can make

@@ -6,6 +6,8 @@
 import ./spans { Span, SpanSet }
 import ./tree { Length, Node }
 
+part resuming
+
 pub type Knowledge {
   pub readonly edition: Length = 0,    // the newest that the caller has confirmed
   confirmed: SpanSet = SpanSet.new(),  // its blocks, and a cut at the end of each earlier edition

@@ -35,3 +35,41 @@ test "the longest edition" {
   expect at_edition(tree.max_length).nodes_for_block(0, no_blocks).size == 47
   expect at_edition(tree.max_length).nodes_for_block(tree.max_length - 1, no_blocks).size == 0
 }
+
+// ## Resuming
+
+test "a caller that resumes needs the same nodes, though its runs are joined and in another order" {
+  past: List<Confirmation> = [
+    :edition(3),
+    :blocks(Span { start: 1, end: 2 }),
+    :edition(11),
+    :blocks(Span { start: 2, end: 3 }),
+    :edition(16),
+    :blocks(Span { start: 14, end: 15 }),
+  ]
+  again: List<Confirmation> = [
+    :edition(11),
+    :edition(16),
+    :blocks(Span { start: 14, end: 15 }),
+    :blocks(Span { start: 1, end: 3 }),
+  ]
+
+  known = after_confirming(each(past, again)) else panic("it was refused")
+  expect [0, 3, 4, 8, 10, 12].map(block => names(known.nodes_for_block(block, no_blocks)))
+    == ["", "", "0,5 1,3", "0,9", "", "0,13"]
+}
+
+test "a caller that has followed more editions than the quota resumes by leaving them out" {
+  newest = spans.max_spans + 1
+  editions = List.filled_by(newest, i => Confirmation.edition(i + 1))
+  all_blocks = Confirmation.blocks(Span { start: 0, end: newest })
+
+  // Each edition's block takes up the cut before it, so the first connection stays at one span.
+  followed = List.filled_by(2 * newest, i => {
+    if i % 2 == 0 { editions[i / 2] } else { :blocks(Span { start: i / 2, end: i / 2 + 1 }) }
+  })
+
+  before = after_confirming(followed) else panic("it was refused")
+  expect after_confirming(editions + [all_blocks]) is none
+  expect after_confirming([:edition(newest), all_blocks]) == before
+}

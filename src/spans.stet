@@ -8,7 +8,7 @@ pub data Span { start: Length, end: Length } where start <= end
 pub fn Span.meets(self, start: Size, end: Size) -> Bool { @start < end and start < @end }
 
 // A caller's quota. At 16 bytes each, these take under 2 MB.
-const max_spans = 100_000
+pub const max_spans = 100_000
 
 pub type SpanSet { spans: List<Span> = [] }
   // The spans are in order, and no two touch.
@@ -18,6 +18,7 @@ pub type SpanSet { spans: List<Span> = [] }
 
 pub fn SpanSet.new() -> SpanSet {
   claim every start: Size, end: Size { not result.meets(start, end) }
+  claim result.size() == 0
 
   SpanSet {}
 }
@@ -30,11 +31,14 @@ pub fn SpanSet.meets(self, start: Size, end: Size) -> Bool {
   first < @spans.size and @spans[first].start < end
 }
 
-pub fn SpanSet.is_full(self) -> Bool { @spans.size >= max_spans }
+pub fn SpanSet.size(self) -> Size { @spans.size }
+
+pub fn SpanSet.is_full(self) -> Bool { @size() >= max_spans }
 
 // Returns false, and changes nothing, if the set is at its quota and the span joins no other.
 pub fn SpanSet.add(edit self, span: Span) -> Bool {
   claim result or (identical(self, old self) and @is_full())
+  claim @size() <= (old self).size() + 1
   claim if result {
     every start: Size, end: Size {
       if start < end {
