@@ -323,11 +323,11 @@ test "a record can be empty, or hold any bytes" {
 
 // ## Whole downloads, which a strict notary checks
 
-fn record_for(block: Int) -> Text { "deed-{block}" }
+fn record_for(block: Int, padding: Size = 0) -> Text { "deed-{block}{".".repeat(padding)}" }
 
 // Appends the blocks between two lengths, on the connection "registry".
-fn publish(after: Int, length: Int) {
-  words = List.filled_by(length - after, i => record_for(after + i)).join(" ")
+fn publish(after: Int, length: Int, padding: Size = 0) {
+  words = List.filled_by(length - after, i => record_for(after + i, padding)).join(" ")
   expect send("registry", append_request(after, words)).starts_with("EDITION {length} ")
 }
 
@@ -343,9 +343,11 @@ fn Notary.move_to(edit self, connection: Str, length: Int) {
   @ask(connection, @edition_confirmation())
 }
 
-fn Notary.download(edit self, connection: Str, first: Int, count: Int) {
+fn Notary.download(edit self, connection: Str, first: Int, count: Int, padding: Size = 0) {
   @ask(connection, "FETCH {first} {count}\nCONFIRM BLOCKS {first} {count}\n")
-  for block in first..first + count { expect @records.get(block) == record_for(block).into_bytes() }
+  for block in first..first + count {
+    expect @records.get(block) == record_for(block, padding).into_bytes()
+  }
 }
 
 // Asks for some blocks, gets only so many bytes of the reply, and then comes back.
@@ -366,20 +368,18 @@ fn pick_range(length: Int, a: u8, b: u8) -> (Int, Int) {
   (first, 1 + b % (length - first))
 }
 
-test "a notary gets just the nodes that it needs, through any appends and interruptions" (
-  first_length: Growth,
-  steps: Steps,
-) {
+// Takes the steps, and then fetches everything. Each record is made longer by `padding` bytes.
+fn follow(first_length: Growth, steps: [Step], padding: Size) {
   with_server(() => {
     var caller = Notary.new(), lengths: List<Int> = [first_length]
     sign_in("registry")
-    publish(0, first_length)
+    publish(0, first_length, padding)
     caller.move_to("notary", first_length)
     for step in steps {
       match step {
         :grow(count) => {
           latest = lengths[lengths.size - 1]
-          publish(latest, latest + count)
+          publish(latest, latest + count, padding)
           lengths.push(latest + count)
         }
         :move_on(choice) => {
@@ -388,18 +388,38 @@ test "a notary gets just the nodes that it needs, through any appends and interr
         }
         :download(a, b) => {
           (first, count) = pick_range(caller.length, a, b)
-          caller.download("notary", first, count)
+          caller.download("notary", first, count, padding)
         }
         :break_off(a, b, size) => {
           (first, count) = pick_range(caller.length, a, b)
-          caller.download_part("notary", first, count, size)
+          caller.download_part("notary", first, count, size * (1 + padding / 32))
         }
       }
     }
 
     caller.move_to("notary", lengths[lengths.size - 1])
-    caller.download("notary", 0, caller.length)
+    caller.download("notary", 0, caller.length, padding)
   })
+}
+
+test "a notary gets just the nodes that it needs, through any appends and interruptions" (
+  first_length: Growth,
+  steps: Steps,
+) {
+  follow(first_length, steps, padding: 0)
+}
+
+// A batch is 64 KiB, so it has from one to seven records with this much padding.
+type Padding = Int where 10_000 <= it <= 70_000
+type FewSteps = List<Step> where it.size <= 5
+
+test "the same holds where a reply goes on from one batch to the next" (
+  first_length: Growth,
+  steps: FewSteps,
+  padding: Padding,
+) {
+  set_time_limit(120s)
+  follow(first_length, steps, padding)
 }
 
 test "a download goes on in a newer edition, after the server has lost power" {
