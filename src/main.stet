@@ -11,8 +11,13 @@ import server/config
 import server/listener
 import server/saved_state
 import server/saved_state_disk
+import ./publishing
 import ./register { database }
 import ./talk
+
+// Nothing changes the register but an append, which `talk` only makes for a caller that signed in.
+claim never uses saved_state.Database.change except [publishing.Publisher.append]
+claim never uses publishing.Publisher.append except [talk.handle_connection]
 
 // Serves ranges of a growing register, with the checksums that verify them.
 data Options is cli.Cli {

@@ -5,8 +5,8 @@ import sim
 import tasks
 import server/listener
 import server/scenarios {
-  checkpoint, close, power_loss, send_sigterm, set_disk_fault, start, wait, write_bytes,
-  write_bytes_until,
+  checkpoint, close, count_writes_containing, power_loss, send_sigterm, set_disk_fault, start, wait,
+  write_bytes, write_bytes_until,
 }
 import /test/notary { Notary }
 
@@ -167,6 +167,21 @@ test "a local or private address gets any number of tries" {
   with_server(() => {
     address = each("127.0.0.1", "192.168.0.7")
     for n in 0..40 { expect try_token(address, "guess-{n}") == "ERR denied" }
+  })
+}
+
+test "a token never reaches a reply, the log or the disk" {
+  with_five_records(() => {
+    expect_final_refusal("prefix", "AUTH {token[..token.size - 1]}\n", "denied")
+    expect_final_refusal("longer", "AUTH {token}x\n", "denied")
+    expect_final_refusal("misspelled", "AUHT {token}\n", "syntax")
+    set_disk_fault(:full)
+    expect_final_refusal("registry", append_request(5, "fir"), "down")
+
+    // The first of each pair shows that the search would find it.
+    log = scenarios.server_log(0).join("\n")
+    expect log.contains("registry") and not log.contains(token)
+    expect count_writes_containing("dogwood") > 0 and count_writes_containing(token) == 0
   })
 }
 

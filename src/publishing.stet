@@ -3,6 +3,7 @@ import server/auth_throttle
 import server/config
 import server/listener
 import server/rules
+import server/saved_state
 import ./protocol { RecordCount, Refusal }
 import ./register { database, Edition }
 import ./tree { Length }
@@ -11,6 +12,10 @@ import ./tree { Length }
 pub type Publisher { name: Text }
 
 pub fn sign_in(connection: listener.Connection, token: Str, tokens: config.Tokens) -> Publisher {
+  claim succeeds == any auth_throttle.verify_token_text(_, given, accepted) returned outcome {
+    outcome is :valid(_) and given == token and identical(accepted, tokens)
+  }
+
   match auth_throttle.verify_token_text(connection.socket, token, tokens) {
     :valid(name) => Publisher { name }
     :invalid => fail Refusal.denied
@@ -26,6 +31,10 @@ pub fn Publisher.append(
   after: Length,
   count: RecordCount,
 ) -> Edition {
+  // All of the records go in one change, and the append only succeeds once that has been saved.
+  claim saved_state.Database.change.calls.size <= 1
+  claim if succeeds { saved_state.Database.change returned _ }
+
   if count > tree.max_length - after { fail Refusal.large }
   records = read_records(edit connection, count)
   edition = database.change(rules.no_caller(), (register, _) => {

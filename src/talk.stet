@@ -22,8 +22,14 @@ pub const options: listener.Options = listener.Options {
 type Caller { knowledge: Knowledge = Knowledge.new(), publisher: Publisher? = none }
 
 pub fn handle_connection(edit connection: listener.Connection, tokens: config.Tokens) {
+  // An append only follows a sign-in on this same connection, with one of the server's tokens.
+  claim before publishing.Publisher.append(_, _, _, _) { publishing.sign_in returned _ }
+  claim before publishing.sign_in(_, _, accepted) { identical(accepted, tokens) }
+
   var caller = Caller {}
   loop {
+    invariant caller.publisher is none or publishing.sign_in returned _
+
     connection.mark_idle()  // A shutdown doesn't wait for a connection that is between requests.
     line = connection.read_line(protocol.max_line_size)
     caller.respond(edit connection, protocol.parse_request(line), tokens) catch e {
