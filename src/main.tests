@@ -251,6 +251,13 @@ test "whatever fails, an append is whole or absent, and an acknowledged one is k
     retry = send("clerk", append_request(3, "dogwood elm"))
     expect retry == if latest == edition_5 { "ERR stale\n" } else { edition_5 }
     expect send("notary", "ROOT 3\nLATEST\n") == "{edition_3}{edition_5}"
+
+    // The records and the nodes are all there too.
+    var caller = Notary.new()
+    caller.move_to("notary", 3)
+    caller.move_to("notary", 5)
+    caller.ask("notary", "FETCH 0 5\n")
+    expect caller.records.values().join(" ") == "ash birch cedar dogwood elm"
   })
 }
 
@@ -528,6 +535,33 @@ test "a shutdown gives a download a few seconds, and then cuts it off for the ca
     caller.hang_up()
     caller.ask("after", caller.resumption())
     caller.download("after", done, 9_000 - done)
+  })
+}
+
+test "a download that stalls holds nobody up, and is still right after an append in its middle" {
+  with_server(() => {
+    padding = 40_000
+    sign_in("registry")
+    publish(0, 13, padding)
+    var slow = Notary.new()
+    slow.move_to("slow", 13)
+
+    socket = net.connect("127.0.0.1", 8090)
+    var stalled = listener.wrap_outgoing(socket.id(), 10s)
+    stalled.send("{slow.resumption()}FETCH 0 13\n")
+    slow.receive(stalled.read_exact(50_000))
+    expect slow.records.size == 1
+
+    publish(13, 17, padding)
+    var other = Notary.new()
+    other.move_to("other", 17)
+    other.download("other", 0, 17, padding)
+
+    replies = slow.reply_count
+    while slow.reply_count == replies { slow.receive(stalled.read_some(1 << 20)) }
+
+    expect slow.records.size == 13
+    for block, record in slow.records { expect other.records.get(block) == record }
   })
 }
 
