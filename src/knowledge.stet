@@ -168,8 +168,10 @@ pub fn Knowledge.nodes_for_block(self, block: Length, earlier: Span) -> List<Nod
   var node = tree.leaf(block), siblings = List<Node>()
   while not @has_opened(node.parent(), earlier) {
     decreases tree.top_level - node.level
-    invariant siblings.size == node.level
+    invariant siblings.size == node.level  // One is sent for each level climbed.
     invariant climb(block, siblings) == some(node) and node.end() <= @edition
+
+    // The caller lacks each one so far.
     invariant every sent in siblings {
       not @can_compute(sent, earlier, []) and sent.end() <= @edition
     }

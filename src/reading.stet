@@ -149,8 +149,9 @@ fn read_batch(register: Register, known: Knowledge, blocks: Span, start: Length)
 
   var batch = Batch { end: start }
   while batch.end < blocks.end and batch.bytes.size < batch_size {
+    // The batch could end after any block.
     invariant start <= batch.end <= blocks.end
-    invariant batch.bytes == reply_part(register, known, blocks, start, batch.end)
+      and batch.bytes == reply_part(register, known, blocks, start, batch.end)
 
     block = batch.end
     nodes = known.nodes_for_block(block, knowledge.blocks_before(block, blocks))

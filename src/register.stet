@@ -142,9 +142,6 @@ proof fn old_peaks_stay(earlier: Register, later: Register, length: Length) {
   prove every peak in tree.peaks(length) {
     later.stored_checksum(peak) == earlier.stored_checksum(peak)
   }
-
-  prove tree.peaks(length).map(peak => later.stored_checksum(peak))
-    == tree.peaks(length).map(peak => earlier.stored_checksum(peak))
 }
 
 // ## Reading
@@ -171,7 +168,7 @@ pub fn Register.record(self, block: Length) -> List<u8> {
 }
 
 pub fn Register.checksum_at(self, node: Node) -> Checksum {
-  claim result == @stored_checksum(node)
+  claim @nodes.row(key_of(node)) == some(result)
 
   @nodes.get(key_of(node)) else panic("every node within the length is stored")
 }
@@ -180,11 +177,7 @@ fn Register.checksums_at(self, nodes: [Node]) -> List<Checksum> {
   claim result == nodes.map(node => @stored_checksum(node))
 
   var sums = List<Checksum>()
-  for done, node in nodes {
-    invariant sums == nodes[..done].map(it => @stored_checksum(it))
-
-    sums.push(@checksum_at(node))
-  }
+  for node in nodes { sums.push(@checksum_at(node)) }
 
   sums
 }
@@ -195,8 +188,10 @@ fn Register.checksums_at(self, nodes: [Node]) -> List<Checksum> {
 pub fn Register.append(edit self, records: [List<u8>]) -> Edition {
   require 1 <= records.size <= tree.max_length - @length
 
-  // **Earlier editions.** No root, node or record that was already stored is changed.
+  // **Earlier editions.** No root, node or record that was already stored is changed, and no other
+  // length is published.
   claim @follows(old self)
+
   claim if (old self).is_sound() { @is_sound() }
 
   // The records become the next blocks, in order, and the tree covers them.
@@ -210,24 +205,18 @@ pub fn Register.append(edit self, records: [List<u8>]) -> Edition {
 
   for done, record in records {
     invariant @extends(old self) and @length == old @length + done
-    invariant identical(@roots, old @roots)
-    invariant if (old self).has_no_strays() { @has_no_strays() }
 
     @push(record)
   }
 
   root = checksum.of_edition(@length, @checksums_at(tree.peaks(@length)))
   @roots.insert(@length, root)
-  prove if (old self).is_sound() {
-    every length in 0..=old @length {
+  prove every length in 0..=old @length {
+    if (old self).has_right_tree() {
       @root_from_peaks(length) == (old self).root_from_peaks(length)
     }
   } by {
-    prove every length in 0..=old @length {
-      @root_from_peaks(length) == (old self).root_from_peaks(length)
-    } by {
-      old_peaks_stay(old self, self, length)
-    }
+    old_peaks_stay(old self, self, length)
   }
 
   Edition { length: @length, root }
@@ -248,17 +237,16 @@ fn Register.push(edit self, record: [u8]) {
   while not node.is_left_child() {
     invariant @extends(old self) and @length == old @length and node.end() == @length + 1
     invariant @nodes.row(key_of(node)) == some(sum)
-    invariant every key: NodeKey {
-      if key.0 != @length + 1 { @nodes.row(key) == (old @nodes).row(key) }
-    }
 
     invariant every made: Node {
       if made.end() == node.end() and made.level <= node.level { @has_right_checksum(made) }
     }
 
+    spec child = node
     sum = checksum.of_pair(@checksum_at(node.sibling()), sum)
     node = node.parent()
     @nodes.insert(key_of(node), sum)
+    prove node.left() == child.sibling() and node.right() == child
   }
 
   prove every higher: Node {

@@ -76,10 +76,6 @@ fn after_confirming(confirmations: [Confirmation]) -> Knowledge? {
   var known = Knowledge.new()
   for done, next in confirmations {
     invariant is_newest(confirmations[..done], known.edition) and known.confirmed.size() <= done
-    invariant has_no_empty_run(confirmations[..done])
-    invariant every node: Node {
-      known.has_opened(node, no_blocks) == any it in confirmations[..done] { it.opens(node) }
-    }
 
     is_accepted = match next {
       :edition(length) => length >= known.edition and known.confirm_edition(length)
@@ -129,9 +125,6 @@ proof fn more_opens_more(all: [Confirmation], others: [Confirmation], node: Node
       any it in all { it.opens(node) }
     }
   } by {
-    if other is :blocks(run) {
-      prove confirms_block(others, max(run.start, node.start()))
-      prove confirms_block(all, max(run.start, node.start()))
-    }
+    if other is :blocks(run) { prove confirms_block(others, max(run.start, node.start())) }
   }
 }

@@ -108,8 +108,6 @@ pub fn cover(start: Length, end: Length) -> List<Node> {
       nodes.has(node) == (node.level >= level and node.is_largest_in(start, end))
     }
 
-    invariant is_highest_first(nodes)
-
     // Of this level's nodes that fit, only the first and the last can lack a sibling that fits too.
     first = start.ceil_div(1 << level)
     last = end / (1 << level) - 1
