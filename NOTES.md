@@ -4,6 +4,8 @@
 
 - **Who may read, and who may append?** The spec names no accounts. Anyone who can reach the port
   may read the whole register, and only a holder of a token may append.
+- **Should guesses at a token be limited on a private network?** They aren't, since behind a proxy
+  one guesser could then lock out the registry. A long random token is the defense.
 - **Is a forged block in scope?** No. The spec asks for ordinary checksums, and roots are not signed.
 - **How long is a caller remembered?** For one connection. A caller that comes back says again what
   it has verified, so the server never leaves out a node that the caller has lost meanwhile.

@@ -119,35 +119,62 @@ a browser send those.
 
 ## What's proved
 
-These hold for the functions that choose the nodes (src/knowledge.stet), at every length and after
-any confirmations:
+The proofs assume that the store's tables and the other libraries work as documented. They don't
+rule out a panic, which would end that connection.
+
+**Choosing the nodes** (src/knowledge.stet), at every length and after any confirmations:
 
 - A block's nodes lead from it to a node that the caller has verified, given that it has checked the
   blocks before it in the same reply.
-- An edition's nodes let the caller compute each of its peaks, and they cover only newer blocks.
+- An edition's nodes let the caller compute each of its peaks, they cover only newer blocks, and none
+  comes twice.
 - No node is chosen that the caller holds or can compute from those it holds.
 - The server takes a new caller to hold nothing. After each block or edition, it takes the caller to
   hold what it held before and what it was sent, and nothing that it couldn't compute from those and
   the block. A confirmation is only turned down there at the quota.
+- A caller that resumes as above, in at most 100,000 requests, has none of them turned down there,
+  and is taken to hold just what it held before (src/resuming.stet).
 
-These hold for an append (src/register.stet), assuming that the store's tables work as documented:
+**The saved register** (src/register.stet), from an empty one and through every change that the
+program can make:
 
-- It changes no root, node or record that was already stored.
-- Its records become the next blocks, in order, and every node within the new length is stored as the
-  checksum of its record or of its two children.
+- Each node within the length is stored, as the checksum of its record or of its two children. The
+  latest length has a root, and each root is the checksum of its length and of that length's peaks,
+  from left to right. Those checksums are the ones in the table above.
+- No root, node or record is changed or removed, and a length that was passed over never gets a root.
+- An append's records become the next blocks, in order. It's one change, and it only succeeds once
+  the store has saved that.
+
+Nothing checks the whole tree as the server runs. So this says nothing of a data folder that's
+damaged, or that another program wrote.
+
+**The replies** (src/reading.stet and src/checking.stet):
+
+- A range is refused as `range` just when it goes beyond the caller's edition. Otherwise what's sent
+  is each block once, in order, after just its chosen nodes with their stored checksums, wherever
+  the batches end. `END` comes only after the last block.
+- Combining a stored block with those checksums gives the stored checksum of a node that the caller
+  has verified. So an undamaged block checks out.
+- The reply that's made for `EXTEND` is just the chosen nodes with their stored checksums, and then
+  that length's root. It's refused only for a length that's unpublished or older, or a failed read.
+
+**Appending** (src/main.stet, src/talk.stet and src/publishing.stet): only an append asks the store
+for a change, and only after the library has accepted a token on the same connection.
 
 ## What's checked as it runs
 
-The store refuses any change that shrinks the register, or alters or removes a root, node or record.
+The store refuses any change that shrinks the register, alters or removes a root, node or record, or
+gives a root to any length but the one that it grows to.
 
 ## What's only tested
 
-- That a root is made from the right peaks, and that the checksums are those in the table above.
-- Parsing, the refusals, and that a reply has the chosen nodes with their stored checksums. A strict
-  caller that shares no code with the server checks generated downloads, with appends and
-  interruptions, and complains of any node too many or too few.
-- That only a token's holder can append, that one of several racing appends wins, and that an append
-  is whole or absent, and kept once it's acknowledged, through crashes, power failures and a bad disk.
+- Parsing, how each line is spelled, and that each request reaches the right function above with its
+  own connection's confirmations. So are the replies to `LATEST`, `ROOT` and `CONFIRM`, and the other
+  refusals. A strict caller that shares no code with the server checks generated downloads, with
+  appends, interruptions and several batches, and complains of any node too many or too few.
+- That a wrong token is refused, and that a token never reaches a reply, the log or the disk.
+- That one of several racing appends wins, and that an append is whole or absent, and kept once it's
+  acknowledged, through crashes, power failures and a bad disk.
 - The time limits, the limit on guesses, and that a damaged table file ends a reply between blocks.
 - Each size limit, the quota, a full server, 40 callers at once, and that a new caller is served
   during others' downloads, on the built program (test/run.stet).
@@ -164,4 +191,5 @@ second, in about 100 MB of memory. The register is on disk, and the server uses 
 | register | The stored tables, and appending |
 | protocol | Requests and replies on the wire |
 | reading, publishing | The notaries' requests, and the registry's |
+| resuming, checking | Only proofs, about a caller that resumes, and one that checks a block |
 | talk, main | One connection's loop, and starting up |
