@@ -150,9 +150,9 @@ damaged, or that another program wrote.
 
 **The replies** (src/reading.stet and src/checking.stet):
 
-- A range is refused as `range` just when it goes beyond the caller's edition. Otherwise what's sent
-  is each block once, in order, after just its chosen nodes with their stored checksums, wherever
-  the batches end. `END` comes only after the last block.
+- Unless a read fails, a range is refused just when it goes beyond the caller's edition. Otherwise
+  what's sent is each block once, in order, after just its chosen nodes with their stored checksums,
+  wherever the batches end. `END` comes only after the last block.
 - Combining a stored block with those checksums gives the stored checksum of a node that the caller
   has verified. So an undamaged block checks out.
 - The reply that's made for `EXTEND` is just the chosen nodes with their stored checksums, and then
