@@ -2,6 +2,7 @@
 // behavior, races and failures are in src/main.tests.
 //
 // It's run in an empty folder, with the program's path in PROGRAM and a free port in PORT.
+import error
 import exec
 import net
 import settings
@@ -40,7 +41,7 @@ fn stop_server(take server: exec.Child) {
 
 fn with_connection(
   port: net.Port,
-  talk: fn(edit listener.Connection) fails listener.EndReason | notary.Complaint,
+  talk: fn(edit listener.Connection) fails listener.EndReason | notary.Complaint | error.Error,
 ) {
   socket = net.connect("127.0.0.1", port)
   var connection = listener.wrap_outgoing(socket.id(), 60s)
@@ -117,6 +118,44 @@ fn fill_up(port: net.Port, held: Int = 0) -> Int {
   connection.send("LATEST\n")
   expect_line(edit connection, "EDITION {length} ")
   count
+}
+
+// Makes the server hold all that it may for one caller: a full quota of spans, and a reply of the
+// largest records, which isn't being read.
+fn hoard(edit connection: listener.Connection) {
+  var caller = Notary.new()
+  move_to(edit caller, edit connection, length)
+  for batch in 0..100 {
+    confirmations = List.filled_by(1_000, i => "CONFIRM BLOCKS {2_000 * batch + 2 * i} 1\n")
+    connection.send(confirmations.join(""))
+    if connection.read_exact(3_000) != "OK\n".repeat(1_000).bytes { panic("a span was refused") }
+  }
+
+  connection.send("FETCH {small_count} 8\n".repeat(2))
+  connection.flush()
+}
+
+// Does the work while each of the server's free places is taken by a caller that hoards.
+fn among_hoarders(port: net.Port, work: fn() fails listener.EndReason) {
+  socket = net.connect("127.0.0.1", port)
+  var connection = listener.wrap_outgoing(socket.id(), 60s)
+  connection.send("LATEST\n")
+  if connection.read_line(100) == "ERR busy" { return work() }
+
+  hoard(edit connection)
+  among_hoarders(port, work)
+  expect_line(edit connection, "")
+}
+
+fn check_readers_leave_room_to_append(port: net.Port) {
+  server = start_server(port, memory: "256M")
+  with_connection(port, registry => {
+    registry.send("AUTH {token}\n")
+    expect_line(edit registry, "OK")
+    among_hoarders(port, () => append(edit registry, length, 8))
+  })
+
+  stop_server(server)
 }
 
 // How far some downloads have got.
@@ -220,4 +259,6 @@ fn main() {
   small_server = start_server(port, memory: "64M")
   if fill_up(port) != 10 { panic("64 MiB should have room for 10 callers") }
   stop_server(small_server)
+
+  check_readers_leave_room_to_append(port)
 }
