@@ -2,7 +2,6 @@
 // behavior, races and failures are in src/main.tests.
 //
 // It's run in an empty folder, with the program's path in PROGRAM and a free port in PORT.
-import error
 import exec
 import net
 import settings
@@ -41,7 +40,7 @@ fn stop_server(take server: exec.Child) {
 
 fn with_connection(
   port: net.Port,
-  talk: fn(edit listener.Connection) fails listener.EndReason | notary.Complaint | error.Error,
+  talk: fn(edit listener.Connection) fails listener.EndReason | notary.Complaint,
 ) {
   socket = net.connect("127.0.0.1", port)
   var connection = listener.wrap_outgoing(socket.id(), 60s)
@@ -53,21 +52,30 @@ fn expect_line(edit connection: listener.Connection, beginning: Str) {
   if not line.starts_with(beginning) { panic("expected {beginning}, and got {line}") }
 }
 
-fn append(edit connection: listener.Connection, after: Int, count: Int) {
-  var request = "APPEND {after} {count}\n"
-  for block in after..after + count {
-    record = record_for(block)
-    request.add("{record.size}\n{record}\n")
-  }
+fn append_records(edit connection: listener.Connection, after: Int, records: [List<u8>]) {
+  var request = concat(["APPEND {after} {records.size}\n"])
+  for record in records { request.extend(concat(["{record.size}\n", record, "\n"])) }
 
   connection.send(request)
-  expect_line(edit connection, "EDITION {after + count} ")
+  expect_line(edit connection, "EDITION {after + records.size} ")
+}
+
+fn append(edit connection: listener.Connection, after: Int, count: Int) {
+  append_records(
+    edit connection,
+    after,
+    List.filled_by(count, i => record_for(after + i).into_bytes()),
+  )
+}
+
+fn receive_replies(edit caller: Notary, edit connection: listener.Connection, count: Int) {
+  expected = caller.reply_count + count
+  while caller.reply_count < expected { caller.receive(connection.read_some(1 << 20)) }
 }
 
 fn ask(edit caller: Notary, edit connection: listener.Connection, requests: Str) {
-  expected = caller.reply_count + requests.count("\n")
   connection.send(requests)
-  while caller.reply_count < expected { caller.receive(connection.read_some(1 << 20)) }
+  receive_replies(edit caller, edit connection, requests.count("\n"))
 }
 
 fn move_to(edit caller: Notary, edit connection: listener.Connection, edition: Int) {
@@ -120,10 +128,10 @@ fn fill_up(port: net.Port, held: Int = 0) -> Int {
   count
 }
 
-// Makes the server hold all that it may for one caller: a full quota of spans, and a reply of the
-// largest records, which isn't being read.
-fn hoard(edit connection: listener.Connection) {
-  var caller = Notary.new()
+// Makes the server hold all that it may for one caller: a full quota of spans, a reply of the
+// largest records that isn't being read, and more requests behind that. Returns how many replies
+// are still to come.
+fn hoard(edit caller: Notary, edit connection: listener.Connection) -> Int {
   move_to(edit caller, edit connection, length)
   for batch in 0..100 {
     confirmations = List.filled_by(1_000, i => "CONFIRM BLOCKS {2_000 * batch + 2 * i} 1\n")
@@ -131,31 +139,54 @@ fn hoard(edit connection: listener.Connection) {
     if connection.read_exact(3_000) != "OK\n".repeat(1_000).bytes { panic("a span was refused") }
   }
 
-  connection.send("FETCH {small_count} 8\n".repeat(2))
+  requests = "FETCH {small_count} 8\n" + "CONFIRM BLOCKS 0 1\n".repeat(3_000)
+  connection.send(requests)
   connection.flush()
+  requests.count("\n")
 }
 
-// Does the work while each of the server's free places is taken by a caller that hoards.
-fn among_hoarders(port: net.Port, work: fn() fails listener.EndReason) {
+// Does the work while each of the server's free places is taken by a caller that hoards, and
+// returns how many there were. Each of those still gets all of its replies afterward.
+fn among_hoarders(port: net.Port, work: fn() fails listener.EndReason) -> Int {
   socket = net.connect("127.0.0.1", port)
   var connection = listener.wrap_outgoing(socket.id(), 60s)
   connection.send("LATEST\n")
-  if connection.read_line(100) == "ERR busy" { return work() }
+  if connection.read_line(100) == "ERR busy" {
+    work()
+    return 0
+  }
 
-  hoard(edit connection)
-  among_hoarders(port, work)
-  expect_line(edit connection, "")
+  var caller = Notary.new()
+  awaited = hoard(edit caller, edit connection)
+  others = among_hoarders(port, work)
+  receive_replies(edit caller, edit connection, awaited)
+  others + 1
 }
 
-fn check_readers_leave_room_to_append(port: net.Port) {
-  server = start_server(port, memory: "256M")
-  with_connection(port, registry => {
-    registry.send("AUTH {token}\n")
-    expect_line(edit registry, "OK")
-    among_hoarders(port, () => append(edit registry, length, 8))
+// However many callers the server lets in, and whatever they hold, it has memory for an append of
+// any shape. This returns how many it let in, with the registry.
+fn check_room_to_append(port: net.Port, memory: Setting) -> Int {
+  server = start_server(port, memory)
+  socket = net.connect("127.0.0.1", port)
+  var registry = listener.wrap_outgoing(socket.id(), 60s)
+  registry.send("AUTH {token}\n")
+  expect_line(edit registry, "OK")
+
+  // These add up to enough that the store writes and merges its files meanwhile.
+  reader_count = among_hoarders(port, () => {
+    for count in [8, 3_000, 9, 128, 8, 1_000, 3_000, 8] {
+      records = List.filled_by(count, _ => Random.bytes((8 << 20) / count))
+      append_records(edit registry, latest_length(edit registry), records)
+    }
   })
 
   stop_server(server)
+  reader_count + 1
+}
+
+fn latest_length(edit connection: listener.Connection) -> Int {
+  connection.send("LATEST\n")
+  connection.read_line(100).words().get(1)?.to_int() else panic("LATEST was refused")
 }
 
 // How far some downloads have got.
@@ -260,5 +291,6 @@ fn main() {
   if fill_up(port) != 10 { panic("64 MiB should have room for 10 callers") }
   stop_server(small_server)
 
-  check_readers_leave_room_to_append(port)
+  _ = check_room_to_append(port, "256M")
+  _ = check_room_to_append(port, "512M")
 }
