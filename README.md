@@ -52,6 +52,11 @@ It comes back later, says what it has verified, and moves on to edition 5. After
     dogwood
     END
 
+**Memory.** `STET_MEMORY=1G` sets the server's limit, which is otherwise the container's or the
+machine's. It takes as many callers as leave room for the largest append: 8 with 256 MiB, and one
+more for each further 8 MiB, so 104 with 1 GiB. With under 256 MiB it still takes up to 8, and a
+large append may not fit. A request that runs out of memory can end its connection with no reply.
+
 ## The tree
 
 Each record is one block, and blocks are numbered from 0. The node `(level, index)` covers the
@@ -176,8 +181,8 @@ gives a root to any length but the one that it grows to.
 - That one of several racing appends wins, and that an append is whole or absent, and kept once it's
   acknowledged, through crashes, power failures and a bad disk.
 - The time limits, the limit on guesses, and that a damaged table file ends a reply between blocks.
-- Each size limit, the quota, a full server, 40 callers at once, and that a new caller is served
-  during others' downloads, on the built program (test/run.stet).
+- Each size limit, the quota, a full server, 40 callers at once, that a new caller is served during
+  others' downloads, and that readers leave memory for appends, on the built program (test/run.stet).
 
 With a million records of 200 bytes, it appended about 55,000 a second and sent about 120,000 a
 second, in about 100 MB of memory. The register is on disk, and the server uses one core.

@@ -1,6 +1,7 @@
 // Handles one connection: it reads each request, and sends the reply.
 import error
 import net
+import runtime
 import server/config
 import server/listener
 import ./knowledge { Knowledge }
@@ -8,14 +9,34 @@ import ./protocol { Refusal, Request }
 import ./publishing { Publisher }
 import ./reading
 
-pub const options: listener.Options = listener.Options {
-  files_per_connection: 0,
-  memory_per_connection: 3 << 20,  // a full set of spans, and a reply with the largest record
-  request_read_timeout: 2m,
-  shutdown_timeout: 4s,
-  // One fast download keeps the core busy, so a caller that waited for a lull could wait for all of
-  // it. Downloads take turns by the batch, and a newcomer just joins them.
-  queues_new_callers: false,
+// A full set of spans, a batch with the largest record, and the buffers were measured at 3.7 MiB.
+const memory_per_caller = 4 << 20
+
+// The largest append takes about 40 MiB, the store's cache 32 MiB, and the program itself 17 MiB.
+const reserved_memory = 96 << 20
+
+// A small server takes this many callers anyway, though a large append may then not fit.
+const min_callers = 8
+
+// A large request is stopped once about two thirds of the memory limit is in use. The listener
+// shares out a half, and the store's indexes can take a sixth, so the reserve has to come out of
+// that half. Each caller is charged a part of it. Setting `max_connections` instead would lose the
+// spare places that the listener keeps for callers from other addresses.
+fn memory_charge(memory_limit: Int) -> Int {
+  shared = memory_limit / 2
+  max(shared / max((shared - reserved_memory) / memory_per_caller, min_callers), memory_per_caller)
+}
+
+pub fn options() -> listener.Options {
+  listener.Options {
+    files_per_connection: 0,
+    memory_per_connection: runtime.read(:memory_limit).map(memory_charge) else memory_per_caller,
+    request_read_timeout: 2m,
+    shutdown_timeout: 4s,
+    // One fast download keeps the core busy, so a caller that waited for a lull could wait for all
+    // of it. Downloads take turns by the batch, and a newcomer just joins them.
+    queues_new_callers: false,
+  }
 }
 
 // What the server remembers about a caller, for as long as its connection lasts.

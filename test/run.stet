@@ -286,11 +286,10 @@ fn main() {
 
   stop_server(server)
 
-  // Half of the memory is for callers, at 3 MiB each.
   small_server = start_server(port, memory: "64M")
-  if fill_up(port) != 10 { panic("64 MiB should have room for 10 callers") }
+  if fill_up(port) != 8 { panic("64 MiB should have room for 8 callers") }
   stop_server(small_server)
 
-  _ = check_room_to_append(port, "256M")
-  _ = check_room_to_append(port, "512M")
+  if check_room_to_append(port, "256M") != 8 { panic("256 MiB should have room for 8 callers") }
+  if check_room_to_append(port, "512M") != 40 { panic("512 MiB should have room for 40 callers") }
 }
