@@ -141,6 +141,19 @@ test "only a caller that has signed in can append" {
   })
 }
 
+fn expect_sign_in_with(passphrase: Str) {
+  scenarios.run(
+    main,
+    settings: ["--listen", "127.0.0.1:8090", "TOKENS=registry:{passphrase}"],
+    () => {
+      expect send("registry", "AUTH {passphrase}\n") == "OK\n"
+      expect send("registry", append_request(0, "ash birch cedar")) == edition_3
+    },
+  )
+}
+
+test "a token can be several words" { expect_sign_in_with("correct horse battery staple") }
+
 // Tries a token on a new connection from this address, and returns the reply's line.
 fn try_token(address: Str, attempt: Str) -> Text {
   fake_net.at(address)
