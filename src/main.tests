@@ -17,9 +17,16 @@ const edition_3 = "EDITION 3 73d44bd11f94ccc1\n"  // ash birch cedar
 const edition_5 = "EDITION 5 cc32adc719456d9c\n"  // and dogwood elm
 const token = "a-token-for-these-tests"
 
-fn with_server(scenario: fn()) {
-  scenarios.run(main, settings: ["--listen", "127.0.0.1:8090", "TOKENS=registry:{token}"], scenario)
+// Runs a server that has just this token.
+fn with_token(secret: Str, scenario: fn()) {
+  scenarios.run(
+    main,
+    settings: ["--listen", "127.0.0.1:8090", "TOKENS=registry:{secret}"],
+    scenario,
+  )
 }
+
+fn with_server(scenario: fn()) { with_token(token, scenario) }
 
 // Sends text on the named connection, which stays open, and returns the reply.
 fn send(connection: Str, text: Str) -> Text {
@@ -141,18 +148,44 @@ test "only a caller that has signed in can append" {
   })
 }
 
-fn expect_sign_in_with(passphrase: Str) {
-  scenarios.run(
-    main,
-    settings: ["--listen", "127.0.0.1:8090", "TOKENS=registry:{passphrase}"],
-    () => {
-      expect send("registry", "AUTH {passphrase}\n") == "OK\n"
-      expect send("registry", append_request(0, "ash birch cedar")) == edition_3
-    },
-  )
+fn expect_sign_in_with(secret: Str) {
+  with_token(secret, () => {
+    expect send("registry", "AUTH {secret}\n") == "OK\n"
+    expect send("registry", append_request(0, "ash birch cedar")) == edition_3
+  })
 }
 
 test "a token can be several words" { expect_sign_in_with("correct horse battery staple") }
+
+test "a token can fill its line" { expect_sign_in_with("x".repeat(1_019)) }
+
+test "every word and space in a token counts" {
+  with_token("correct horse", () => {
+    attempt = each("correct", "horse", "correcthorse", "correct  horse", "correct horse x")
+    expect_final_refusal("guesser", "AUTH {attempt}\n", "denied")
+  })
+}
+
+// Each kind of thing that TOKENS allows inside a token, where a comma or a quote needs its JSON
+// form.
+type Symbol = u8 where '!' <= it <= '~' and it != ',' and it != '"'
+type TokenPart = symbol(Symbol) | space | accent | keyword
+type TokenParts = List<TokenPart> where it.size <= 40
+
+test "a token signs in, whatever characters it has" (
+  first: Symbol,
+  parts: TokenParts,
+  last: Symbol,
+) {
+  middle = parts.map(part => match part {
+    :symbol(byte) => "{Char(byte)}"
+    :space => " "
+    :accent => "é"
+    :keyword => "AUTH"
+  })
+
+  expect_sign_in_with("{Char(first)}{middle.join("")}{Char(last)}")
+}
 
 // Tries a token on a new connection from this address, and returns the reply's line.
 fn try_token(address: Str, attempt: Str) -> Text {
