@@ -94,7 +94,7 @@ without waiting, and are answered in order, but keep reading while you send.
 | `CONFIRM EDITION length root` | `OK`. Send it once you have checked that edition, which then becomes yours |
 | `FETCH first count` | For each block, its `NODE` lines, `BLOCK number size`, that many bytes and a newline. Then `END` |
 | `CONFIRM BLOCKS first count` | `OK`. Send it once you have checked those blocks |
-| `AUTH token` | `OK` |
+| `AUTH token` | `OK`. The token is the rest of the line, so it may have spaces inside, and up to 1,019 bytes |
 | `APPEND length count`, and for each record a line with its size, its bytes and a newline | The new `EDITION` line, once it's on disk. `length` has to be the latest, so a retry can't append twice |
 
 A connection begins in the empty edition, with nothing confirmed. If a block doesn't match, confirm

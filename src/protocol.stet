@@ -51,7 +51,7 @@ pub fn parse_request(line: [u8]) -> Request {
     }
     ["FETCH", first, count] => :fetch(parse_blocks(first, count))
     ["CONFIRM", "BLOCKS", first, count] => :confirm_blocks(parse_blocks(first, count))
-    ["AUTH", token] => :auth(token)
+    ["AUTH", _, ..] => :auth(text.trim().trim_prefix("AUTH").trim())  // A token may have spaces.
     ["APPEND", after, count] => {
       :append(parse_length(after), RecordCount.of(parse_count(count)) else fail Refusal.large)
     }
