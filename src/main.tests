@@ -284,14 +284,31 @@ test "an append that can't be saved isn't published" {
   })
 }
 
+test "a retry that overtakes a slow append is only called stale once that append is published" {
+  with_five_records(() => {
+    set_disk_fault(:slow(3s))
+    expect write_bytes("registry", append_request(5, "fir"), 500ms).end is :gave_up
+    close("registry")
+    expect send("notary", "LATEST\n") == edition_5
+
+    sign_in("clerk")
+    expect send("clerk", append_request(5, "fir")) == "ERR stale\n"
+    expect send("notary", "LATEST\n").starts_with("EDITION 6 ")
+  })
+}
+
 test "whatever fails, an append is whole or absent, and an acknowledged one is kept" {
   with_server(() => {
     sign_in("registry")
     expect send("registry", append_request(0, "ash birch cedar")) == edition_3
     reply = simulate(() => send("registry", append_request(3, "dogwood elm")))
 
+    at_once = send("notary", "LATEST\n")
+    expect at_once == edition_5 or (at_once == edition_3 and reply != edition_5)
+
+    wait(30s)  // An append whose connection was lost may still be on its way to the disk.
     latest = send("notary", "LATEST\n")
-    expect latest == edition_5 or (latest == edition_3 and reply != edition_5)
+    expect latest == edition_5 or latest == at_once
 
     sign_in("clerk")
     retry = send("clerk", append_request(3, "dogwood elm"))
