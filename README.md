@@ -147,8 +147,8 @@ program can make:
   latest length has a root, and each root is the checksum of its length and of that length's peaks,
   from left to right. Those checksums are the ones in the table above.
 - No root, node or record is changed or removed, and a length that was passed over never gets a root.
-- An append's records become the next blocks, in order. It's one change, and it only succeeds once
-  the store has saved that.
+- An append only succeeds if the records that were read became the next blocks, in order, after the
+  length that it named. It's one change, and it only succeeds once the store has saved that.
 
 Nothing checks the whole tree as the server runs. So this says nothing of a data folder that's
 damaged, or that another program wrote.

@@ -5,7 +5,7 @@ import server/listener
 import server/rules
 import server/saved_state
 import ./protocol { RecordCount, Refusal }
-import ./register { database, Edition }
+import ./register { database, Edition, Register }
 import ./tree { Length }
 
 // Only `sign_in` can make one of these, and an append needs one.
@@ -34,6 +34,15 @@ pub fn Publisher.append(
   // All of the records go in one change, and the append only succeeds once that has been saved.
   claim saved_state.Database.change.calls.size <= 1
   claim if succeeds { saved_state.Database.change returned _ }
+
+  // It returns the edition that came of adding the records that were read, at the length named.
+  claim if succeeds {
+    any read_records(_, _) returned records {
+      any Register.append(_, added) returned edition {
+        added == records and edition == result and result.length == after + records.size
+      }
+    }
+  }
 
   if count > tree.max_length - after { fail Refusal.large }
   records = read_records(edit connection, count)

@@ -1,6 +1,9 @@
 // Only for proofs and tests: a caller that resumes is taken to hold just what it held before.
 part of knowledge
 
+// README.md's number. It isn't taken from the quota, so that lowering the quota breaks the proof.
+const promised_requests = 100_000
+
 type Confirmation = edition(Length) | blocks(Span)
 
 // Whether checking that edition, or those blocks, gave the caller the node's children.
@@ -68,7 +71,7 @@ fn after_confirming(confirmations: [Confirmation]) -> Knowledge? {
   claim every newest: Length {
     if is_newest(confirmations, newest)
         and is_in_resuming_order(confirmations, newest)
-        and confirmations.size <= spans.max_spans {
+        and confirmations.size <= promised_requests {
       result is not none
     }
   }
@@ -96,7 +99,7 @@ pub proof fn resuming_restores_a_caller(
 ) {
   require after_confirming(past) is some(known) and identical(known, before)
   require is_newest(again, before.edition) and is_in_resuming_order(again, before.edition)
-  require again.size <= spans.max_spans
+  require again.size <= promised_requests
   require includes(again, past) and includes(past, again)
 
   claim after_confirming(again) is some(after)
