@@ -57,6 +57,10 @@ machine's. It takes as many callers as leave room for the largest append: 8 with
 more for each further 8 MiB, so 104 with 1 GiB. With under 256 MiB it still takes up to 8, and a
 large append may not fit. A request that runs out of memory can end its connection with no reply.
 
+**Data.** A folder with no data starts an empty register, so set `DATA_THERE=1` after the first run,
+and the server will refuse that. Keep backups, since a damaged file stops the server from starting,
+or stops the reads that meet it and in the end all appends.
+
 ## The tree
 
 Each record is one block, and blocks are numbered from 0. The node `(level, index)` covers the
@@ -100,9 +104,14 @@ without waiting, and are answered in order, but keep reading while you send.
 A connection begins in the empty edition, with nothing confirmed. If a block doesn't match, confirm
 those before it, drop the rest of the reply, and fetch again from there.
 
-**To resume,** confirm each edition that you have checked, oldest first, and then each run of blocks,
-in any order. Over 100,000 such requests may be refused as `scattered`. To need fewer, leave out any
-earlier edition if you have checked its last block, or the block after that.
+**To resume,** confirm each edition that led to yours, oldest first, and then each run of blocks
+that you checked in those, in any order. An edition led to yours if you checked an `EXTEND` from it
+to yours, or to another that did. Don't confirm one that you only checked separately, or the server
+will leave out nodes that you lack.
+
+Over 100,000 such requests may be refused as `scattered`. To need fewer, leave out any earlier
+edition if you have checked its last block, or the block after that. If that's still too many, leave
+out other earlier editions or runs, and you'll be sent some nodes again.
 
 A refusal is `ERR` and a word. After one of the first five, the server closes the connection. A
 connection that begins as HTTP, TLS or STUN does is closed with no reply, since a web page can make
