@@ -6,6 +6,15 @@
   may read the whole register, and only a holder of a token may append.
 - **Should guesses at a token be limited on a private network?** They aren't, since behind a proxy
   one guesser could then lock out the registry. A long random token is the defense.
+- **Should the registry have a place that readers can't take?** It has none. Readers who ask for
+  something each minute keep their places, and once they have them all the registry may get `busy`,
+  as it does behind the same proxy. The alternative is a second port for appends.
+- **Is 100,000 spans enough for one notary?** One that confirms every edition and fetches few blocks
+  reaches that after 100,000 appends. It must then reconnect and confirm less, and is sent some nodes
+  again. The alternative is a larger quota, and so fewer callers.
+- **What if the server is started on an older copy of its data?** It can't tell, so it may publish a
+  length again with another root, and notaries who had the first get `diverged`. The same goes for a
+  log that's cut short after a crash. The alternative is to be told the last edition at startup.
 - **Is a forged block in scope?** No. The spec asks for ordinary checksums, and roots are not signed.
 - **How long is a caller remembered?** For one connection. A caller that comes back says again what
   it has verified, so the server never leaves out a node that the caller has lost meanwhile.
