@@ -1,10 +1,12 @@
 // Runs the built server at each of its limits, with many callers, and through a kill. Tests of
 // behavior, races and failures are in src/main.tests.
 //
-// It's run in an empty folder, with the program's path in PROGRAM and a free port in PORT.
+// It's run in an empty folder, with the program's path in PROGRAM and a free port in PORT. The
+// registry's own address is at the port after that.
 import exec
 import net
 import settings
+import sockets { Sockets }
 import tasks
 import server/listener
 import ./notary { Notary }
@@ -17,9 +19,9 @@ fn record_for(block: Int) -> Text {
   if block < small_count { "deed {block}" } else { "{block % 10}".repeat(1 << 20) }
 }
 
-fn start_server(port: net.Port, memory: Setting = "1G") -> exec.Child {
+fn start_server(port: net.Port, memory: Setting = "1G", options: [Text] = []) -> exec.Child {
   program = Env.get("PROGRAM") else panic("PROGRAM isn't set")
-  command = exec.any_program(program, ["--listen", "127.0.0.1:{port}"])
+  command = exec.any_program(program, ["--listen", "127.0.0.1:{port}"] + options)
   variables = [
     exec.EnvVar { name: "TOKENS", value: "registry:{token}" },
     exec.EnvVar { name: "STET_MEMORY", value: memory },
@@ -38,13 +40,18 @@ fn stop_server(take server: exec.Child) {
   if exec.stop(server, :term, 10s) is not :exited(0) { panic("the server didn't stop cleanly") }
 }
 
-fn with_connection(
-  port: net.Port,
-  talk: fn(edit listener.Connection) fails listener.EndReason | notary.Complaint,
-) {
+fn with_connection<E>(port: net.Port, talk: fn(edit listener.Connection) fails E) {
   socket = net.connect("127.0.0.1", port)
   var connection = listener.wrap_outgoing(socket.id(), 60s)
   talk(edit connection)
+}
+
+// Connects from the nth of this machine's other addresses.
+fn connect_from(n: Int, port: net.Port) -> net.Conn {
+  :ok(socket) = Sockets.open(:ipv4) else panic("there's no socket to be had")
+  if Sockets.bind(socket, net.any_host("127.0.1.{n + 1}"), 0) is not :done { panic("can't bind") }
+  if Sockets.connect(socket, "127.0.0.1", port) is not :connected { panic("can't connect") }
+  socket
 }
 
 fn expect_line(edit connection: listener.Connection, beginning: Str) {
@@ -126,6 +133,42 @@ fn fill_up(port: net.Port, held: Int = 0) -> Int {
   connection.send("LATEST\n")
   expect_line(edit connection, "EDITION {length} ")
   count
+}
+
+// Holds connections open, each from its own address, until the server turns one away.
+fn fill_from_own_addresses(port: net.Port) -> List<net.Conn> {
+  var held = List<net.Conn>()
+  loop {
+    socket = connect_from(held.size, port)
+    var connection = listener.wrap_outgoing(socket.id(), 60s)
+    connection.send("LATEST\n")
+    if connection.read_line(100) == "ERR busy" { return held }
+    held.push(socket)
+  }
+}
+
+fn check_registry_gets_in(port: net.Port) {
+  edition = "EDITION 3 73d44bd11f94ccc1"
+  options: List<Text> = ["--listen-registry", "127.0.0.1:{port + 1}", "--data", "new"]
+  server = start_server(port, "256M", options)
+  notaries = fill_from_own_addresses(port)
+  var connected = listener.wrap_outgoing(notaries[0].id(), 60s)
+  with_connection(port + 1, registry => {
+    registry.send("AUTH {token}\nAPPEND 0 3\n3\nash\n5\nbirch\n5\ncedar\n")
+    for reply in ["OK", edition] { expect_line(edit registry, reply) }
+
+    connected.send("LATEST\n")
+    expect_line(edit connected, edition)
+
+    with_connection(port + 1, second => {
+      second.send("CONFIRM {edition}\nFETCH 2 1\nAPPEND 3 1\n")
+      for reply in ["OK", "BLOCK 2 5", "cedar", "END", "ERR denied"] {
+        expect_line(edit second, reply)
+      }
+    })
+  })
+
+  stop_server(server)
 }
 
 // Makes the server hold all that it may for one caller: a full quota of spans, a reply of the
@@ -248,6 +291,8 @@ fn check_newcomers_are_served(port: net.Port, download_count: Int) {
 
 fn main() {
   port = settings.port("PORT") else panic("PORT isn't set")
+  check_registry_gets_in(port)
+
   first_server = start_server(port)
   var caller = Notary.new()
   with_connection(port, connection => {
