@@ -5,8 +5,8 @@ import sim
 import tasks
 import server/listener
 import server/scenarios {
-  checkpoint, close, count_writes_containing, power_loss, send_sigterm, set_disk_fault, start, wait,
-  write_bytes, write_bytes_until,
+  checkpoint, close, connect_to, count_writes_containing, power_loss, send_sigterm, set_disk_fault,
+  start, wait, write_bytes, write_bytes_until,
 }
 import /test/notary { Notary }
 
@@ -188,9 +188,9 @@ test "a token signs in, whatever characters it has" (
 }
 
 // Tries a token on a new connection from this address, and returns the reply's line.
-fn try_token(address: Str, attempt: Str) -> Text {
+fn try_token(address: Str, attempt: Str, port: net.Port = 8090) -> Text {
   fake_net.at(address)
-  socket = net.connect("127.0.0.1", 8090)
+  socket = net.connect("127.0.0.1", port)
   var connection = listener.wrap_outgoing(socket.id(), 10s)
   connection.send("AUTH {attempt}\n")
   connection.read_line(100).utf8_lossy()
@@ -321,6 +321,48 @@ test "whatever fails, an append is whole or absent, and an acknowledged one is k
     caller.move_to("notary", 5)
     caller.ask("notary", "FETCH 0 5\n")
     expect caller.records.values().join(" ") == "ash birch cedar dogwood elm"
+  })
+}
+
+// ## The registry's own address
+
+const registry_port: net.Port = 7000
+
+// Runs a server with both addresses. The connection "registry" goes to the second.
+fn with_both_addresses(secret: Str = token, scenario: fn()) {
+  addresses = ["--listen", "127.0.0.1:8090", "--listen-registry", "127.0.0.1:7000"]
+  scenarios.run(main, settings: addresses + ["TOKENS=registry:{secret}"], () => {
+    connect_to("registry", registry_port)
+    scenario()
+  })
+}
+
+test "the registry can have both of its places, wherever it calls from" {
+  with_both_addresses(() => {
+    fake_net.at(each("127.0.0.1", "192.168.0.7", "8.8.4.4"))
+    first = net.connect("127.0.0.1", registry_port)
+    second = net.connect("127.0.0.1", registry_port)
+    for socket in [first.id(), second.id()] {
+      var connection = listener.wrap_outgoing(socket, 10s)
+      connection.send("AUTH {token}\n")
+      expect connection.read_line(100) == "OK"
+    }
+
+    expect try_token("8.8.8.8", token, registry_port) == "ERR busy"
+    expect send("notary", "LATEST\n") == empty_edition
+  })
+}
+
+// An append is read in turns with the notaries' requests, so enough of those can make it this slow.
+test "an append on the registry's address isn't cut off for being slow, but only for silence" {
+  with_both_addresses(() => {
+    sign_in("registry")
+    for piece in ["APPEND 0 3\n", "3\n", "ash\n", "5\n", "birch\n", "5\n"] {
+      expect write_bytes("registry", piece, 50s).end is :gave_up
+    }
+
+    expect send("registry", "cedar\nAPPEND 3 2\n") == edition_3
+    expect is_closed_within("registry", 62s)
   })
 }
 

@@ -36,6 +36,8 @@ fn start_server(port: net.Port, memory: Setting = "1G", options: [Text] = []) ->
   server
 }
 
+fn registry_option(port: net.Port) -> List<Text> { ["--listen-registry", "127.0.0.1:{port + 1}"] }
+
 fn stop_server(take server: exec.Child) {
   if exec.stop(server, :term, 10s) is not :exited(0) { panic("the server didn't stop cleanly") }
 }
@@ -46,10 +48,18 @@ fn with_connection<E>(port: net.Port, talk: fn(edit listener.Connection) fails E
   talk(edit connection)
 }
 
-// Connects from the nth of this machine's other addresses.
+fn with_registry<E>(port: net.Port, talk: fn(edit listener.Connection) fails E) {
+  with_connection(port, connection => {
+    connection.send("AUTH {token}\n")
+    expect_line(edit connection, "OK")
+    talk(edit connection)
+  })
+}
+
+// Connects from the nth of this machine's addresses.
 fn connect_from(n: Int, port: net.Port) -> net.Conn {
   :ok(socket) = Sockets.open(:ipv4) else panic("there's no socket to be had")
-  if Sockets.bind(socket, net.any_host("127.0.1.{n + 1}"), 0) is not :done { panic("can't bind") }
+  if Sockets.bind(socket, net.any_host("127.0.0.{n + 1}"), 0) is not :done { panic("can't bind") }
   if Sockets.connect(socket, "127.0.0.1", port) is not :connected { panic("can't connect") }
   socket
 }
@@ -149,8 +159,7 @@ fn fill_from_own_addresses(port: net.Port) -> List<net.Conn> {
 
 fn check_registry_gets_in(port: net.Port) {
   edition = "EDITION 3 73d44bd11f94ccc1"
-  options: List<Text> = ["--listen-registry", "127.0.0.1:{port + 1}", "--data", "new"]
-  server = start_server(port, "256M", options)
+  server = start_server(port, "256M", registry_option(port) + ["--data", "new"])
   notaries = fill_from_own_addresses(port)
   var connected = listener.wrap_outgoing(notaries[0].id(), 60s)
   with_connection(port + 1, registry => {
@@ -189,9 +198,10 @@ fn hoard(edit caller: Notary, edit connection: listener.Connection) -> Int {
 }
 
 // Does the work while each of the server's free places is taken by a caller that hoards, and
-// returns how many there were. Each of those still gets all of its replies afterward.
-fn among_hoarders(port: net.Port, work: fn() fails listener.EndReason) -> Int {
-  socket = net.connect("127.0.0.1", port)
+// returns how many there were. Each of those still gets all of its replies afterward. They all have
+// one address, unless `source` numbers the first of theirs.
+fn among_hoarders<E>(port: net.Port, source: Int? = none, work: fn() fails E) -> Int {
+  socket = connect_from(source else 0, port)
   var connection = listener.wrap_outgoing(socket.id(), 60s)
   connection.send("LATEST\n")
   if connection.read_line(100) == "ERR busy" {
@@ -201,7 +211,7 @@ fn among_hoarders(port: net.Port, work: fn() fails listener.EndReason) -> Int {
 
   var caller = Notary.new()
   awaited = hoard(edit caller, edit connection)
-  others = among_hoarders(port, work)
+  others = among_hoarders(port, source.map(it => it + 1), work)
   receive_replies(edit caller, edit connection, awaited)
   others + 1
 }
@@ -210,21 +220,39 @@ fn among_hoarders(port: net.Port, work: fn() fails listener.EndReason) -> Int {
 // any shape. This returns how many it let in, with the registry.
 fn check_room_to_append(port: net.Port, memory: Setting) -> Int {
   server = start_server(port, memory)
-  socket = net.connect("127.0.0.1", port)
-  var registry = listener.wrap_outgoing(socket.id(), 60s)
-  registry.send("AUTH {token}\n")
-  expect_line(edit registry, "OK")
-
-  // These add up to enough that the store writes and merges its files meanwhile.
-  reader_count = among_hoarders(port, () => {
-    for count in [8, 3_000, 9, 128, 8, 1_000, 3_000, 8] {
-      records = List.filled_by(count, _ => Random.bytes((8 << 20) / count))
-      append_records(edit registry, latest_length(edit registry), records)
-    }
+  var reader_count = 0
+  with_registry(port, registry => {
+    reader_count = among_hoarders(port, () => append_every_shape(edit registry))
   })
 
   stop_server(server)
   reader_count + 1
+}
+
+// The same holds for a registry that comes last, to its own address, when every other place on both
+// is taken. That includes any that are kept for a notary from a new address. This returns how many
+// places the public address had for any notary, and how many the registry's had.
+fn check_room_on_own_address(port: net.Port, memory: Setting) -> (Int, Int) {
+  server = start_server(port, memory, registry_option(port))
+  var other_count = 0
+  notary_count = among_hoarders(port, () => {
+    _ = among_hoarders(port, source: 1, () => with_registry(port + 1, registry => {
+      other_count = among_hoarders(port + 1, () => append_every_shape(edit registry))
+    }))
+  })
+
+  stop_server(server)
+  (notary_count, other_count + 1)
+}
+
+// These add up to enough that the store writes and merges its files meanwhile.
+fn append_every_shape(edit registry: listener.Connection) {
+  for count in [8, 3_000, 9, 128, 8, 1_000, 3_000, 8] { append_largest(edit registry, count) }
+}
+
+fn append_largest(edit registry: listener.Connection, count: Int) {
+  records = List.filled_by(count, _ => Random.bytes((8 << 20) / count))
+  append_records(edit registry, latest_length(edit registry), records)
 }
 
 fn latest_length(edit connection: listener.Connection) -> Int {
@@ -289,15 +317,57 @@ fn check_newcomers_are_served(port: net.Port, download_count: Int) {
   }
 }
 
+// Sends these requests again and again, as fast as they're answered, until the work is finished.
+fn keep_busy(socket: net.Conn, requests: Str) {
+  var connection = listener.wrap_outgoing(socket.id(), 60s), caller = Notary.new()
+  move_to(edit caller, edit connection, length)
+  while not Progress.is_finished() {
+    connection.send("{requests}ROOT 1\n")
+    var tail = List<u8>()
+    while not tail.ends_with("ERR unpublished\n") {
+      bytes = connection.read_some(1 << 20)
+      Progress.add(bytes.size)
+      tail = tail.last_items(16) + bytes.last_items(16)
+    }
+  }
+}
+
+// The registry also gets in while every notary keeps the server's core busy, in one way or another.
+fn check_registry_among_busy_notaries(port: net.Port) {
+  server = start_server(port, "512M", registry_option(port))
+  notaries = fill_from_own_addresses(port)
+  loads: List<Text> = [
+    "FETCH {small_count} 8\n",
+    "FETCH 0 20000\n",
+    "EXTEND {length}\nLATEST\n".repeat(1_000),
+    List.filled_by(2_000, i => "CONFIRM BLOCKS {4_000 - 2 * i} 1\n").join(""),
+  ]
+
+  with Progress = Downloads {} {
+    _ = tasks.all(
+      () => tasks.each_index(notaries.size, i => keep_busy(notaries[i], loads[i % loads.size])),
+      () => {
+        while Progress.size() < 100 << 20 and tasks.sleep(10ms) is :woke {}
+
+        for count in [3_000, 8] {
+          with_registry(port + 1, registry => append_largest(edit registry, count))
+        }
+
+        Progress.finish()
+      },
+    )
+  }
+
+  stop_server(server)
+}
+
 fn main() {
   port = settings.port("PORT") else panic("PORT isn't set")
   check_registry_gets_in(port)
 
   first_server = start_server(port)
   var caller = Notary.new()
-  with_connection(port, connection => {
-    connection.send("AUTH {token}\n")
-    expect_line(edit connection, "OK")
+  with_registry(port, connection => {
     for after in 0..small_count by 3_000 { append(edit connection, after, 3_000) }
 
     move_to(edit caller, edit connection, small_count)
@@ -337,4 +407,8 @@ fn main() {
 
   if check_room_to_append(port, "256M") != 8 { panic("256 MiB should have room for 8 callers") }
   if check_room_to_append(port, "512M") != 40 { panic("512 MiB should have room for 40 callers") }
+
+  if check_room_on_own_address(port, "256M") != (6, 2) { panic("256 MiB should have 6 and 2") }
+  if check_room_on_own_address(port, "512M") != (38, 2) { panic("512 MiB should have 38 and 2") }
+  check_registry_among_busy_notaries(port)
 }
