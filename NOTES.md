@@ -6,9 +6,6 @@
   may read the whole register, and only a holder of a token may append.
 - **Should guesses at a token be limited on a private network?** They aren't, since behind a proxy
   one guesser could then lock out the registry. A long random token is the defense.
-- **Should the registry have a place that readers can't take?** It has none. Readers who ask for
-  something each minute keep their places, and once they have them all the registry may get `busy`,
-  as it does behind the same proxy. The alternative is a second port for appends.
 - **Is 100,000 spans enough for one notary?** One that confirms every edition and fetches few blocks
   reaches that after 100,000 appends. It must then reconnect and confirm less, and is sent some nodes
   again. The alternative is a larger quota, and so fewer callers.
@@ -33,6 +30,8 @@
 4. I can check that a newer edition extends mine, and what I verified under mine still counts.
 5. An append is published whole or not at all, and one that was acknowledged is never lost.
 6. Only the registry can append.
+7. However many notaries are connected, and whatever they send, the registry can connect to its own
+   address and publish.
 
 ## Other rules
 
@@ -45,5 +44,7 @@
   means that it, or someone else's, got there first, and fetching those blocks shows which.
 - Downloads take turns, and a new caller joins them at once, so none waits for another's to end.
 - A connection is closed after a minute of silence, or if a request takes over two minutes to arrive.
+  On the registry's own address only the silence counts, since busy notaries can make an append slow.
+- Anyone who can reach the registry's address can take its two places, with or without a token.
 - A shutdown cuts off a download that lasts more than a few seconds longer. The caller resumes it.
 - Tokens are read at startup, so withdrawing one takes a restart.

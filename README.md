@@ -52,10 +52,21 @@ It comes back later, says what it has verified, and moves on to edition 5. After
     dogwood
     END
 
+**The registry's own address.** With one address, notaries can take every place, and the registry
+then gets `busy`. `--listen-registry HOST:PORT` adds a second address, which you keep private. It has
+2 places that no notary can take, and the public address has 2 fewer. It answers every request, on
+the same register, and an append there still needs a token. The server prints `listening on ADDRESS`
+and `registry listening on ADDRESS`, or exits with 1 if it can't have both.
+
+Both addresses share one core, so busy notaries slow an append down, and the registry should allow
+for that. The largest took 8 seconds among 102 who downloaded flat out, and a minute among 1,510 who
+sent the costliest confirmations.
+
 **Memory.** `STET_MEMORY=1G` sets the server's limit, which is otherwise the container's or the
 machine's. It takes as many callers as leave room for the largest append: 8 with 256 MiB, and one
-more for each further 8 MiB, so 104 with 1 GiB. With under 256 MiB it still takes up to 8, and a
-large append may not fit. A request that runs out of memory can end its connection with no reply.
+more for each further 8 MiB, so 104 with 1 GiB. Those include the registry's 2 places, which
+leave 6 and 102 for the public address. With under 256 MiB it still takes up to 8, and a large append
+may not fit. A request that runs out of memory can end its connection with no reply.
 
 **Data.** A folder with no data starts an empty register, so set `DATA_THERE=1` after the first run,
 and the server will refuse that. Keep backups, since a damaged file stops the server from starting,
@@ -192,6 +203,8 @@ gives a root to any length but the one that it grows to.
 - The time limits, the limit on guesses, and that a damaged table file ends a reply between blocks.
 - Each size limit, the quota, a full server, 40 callers at once, that a new caller is served during
   others' downloads, and that readers leave memory for appends, on the built program (test/run.stet).
+- That the registry can publish on its own address while notaries hold every place, with all the
+  memory that they can or with the core kept busy, also on the built program.
 
 With a million records of 200 bytes, it appended about 55,000 a second and sent about 120,000 a
 second, in about 100 MB of memory. The register is on disk, and the server uses one core.

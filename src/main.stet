@@ -1,4 +1,4 @@
-// register --listen HOST:PORT [--data DIR]
+// register --listen HOST:PORT [--listen-registry HOST:PORT] [--data DIR]
 //
 // Serves ranges of a growing register, each block with the checksums that its caller still needs.
 // README.md describes the protocol. TOKENS lists those who may append, as name:token,name:token.
@@ -13,7 +13,7 @@ import server/saved_state
 import server/saved_state_disk
 import ./publishing
 import ./register { database }
-import ./talk
+import ./talk { Entrance }
 
 // Nothing changes the register but an append, which `talk` only makes for a caller that signed in.
 claim never uses saved_state.Database.change except [publishing.Publisher.append]
@@ -21,20 +21,34 @@ claim never uses publishing.Publisher.append except [talk.handle_connection]
 
 // Serves ranges of a growing register, with the checksums that verify them.
 data Options is cli.Cli {
-  listen: net.Address,  // where callers connect
-  data: cli.File?,      // the folder that holds the register (data by default)
+  listen: net.Address,            // where callers connect
+  listen_registry: net.Address?,  // a private address for appends, with places of its own
+  data: cli.File?,                // the folder that holds the register (data by default)
 }
 
-fn run_listener(address: net.Address, tokens: config.Tokens) {
+fn run_listener(address: net.Address, entrance: Entrance, tokens: config.Tokens) {
   has_listened = listener.serve(
     address.host,
     address.port,
-    talk.options(),
-    port => Console.line("listening on {address.line_with_port(port)}"),
+    entrance.options(),
+    port => Console.line("{entrance.announcement} {address.line_with_port(port)}"),
     connection => talk.handle_connection(edit connection, tokens),
     talk.send_goodbye,
   )
   if not has_listened { tasks.quit(1) }
+}
+
+fn run_listeners(options: Options, tokens: config.Tokens) {
+  public = options.listen
+  private = options.listen_registry else return run_listener(public, :only, tokens)
+
+  // Neither is announced unless the server can have both.
+  config.reserve_port(public.host, public.port)
+  config.reserve_port(private.host, private.port)
+  _ = tasks.all(
+    () => run_listener(private, :registry, tokens),
+    () => run_listener(public, :public, tokens),
+  )
 }
 
 fn main() {
@@ -48,6 +62,6 @@ fn main() {
   }
 
   with saved_state.Store = saved_state_disk.open_in(database, data) {
-    database.upkeep().run(() => run_listener(options.listen, tokens))
+    database.upkeep().run(() => run_listeners(options, tokens))
   }
 }

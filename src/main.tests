@@ -5,8 +5,8 @@ import sim
 import tasks
 import server/listener
 import server/scenarios {
-  checkpoint, close, connect_to, count_writes_containing, power_loss, send_sigterm, set_disk_fault,
-  start, wait, write_bytes, write_bytes_until,
+  checkpoint, close, connect_to, count_writes_containing, power_loss, run_command, send_sigterm,
+  set_disk_fault, start, wait, write_bytes, write_bytes_until,
 }
 import /test/notary { Notary }
 
@@ -334,6 +334,30 @@ fn with_both_addresses(secret: Str = token, scenario: fn()) {
   scenarios.run(main, settings: addresses + ["TOKENS=registry:{secret}"], () => {
     connect_to("registry", registry_port)
     scenario()
+  })
+}
+
+test "the server announces both addresses, and a shutdown ends both" {
+  with_both_addresses(() => {
+    sign_in("registry")
+    expect send("notary", "LATEST\n") == empty_edition
+    since = checkpoint()
+    send_sigterm()
+    expect since.exit_codes() == [0]
+    expect checkpoint().at - since.at < 1000
+    expect is_closed_within("registry", 1s) and is_closed_within("notary", 1s)
+
+    start([])
+    expect since.output() == "listening on 127.0.0.1:8090\nregistry listening on 127.0.0.1:7000\n"
+  })
+}
+
+test "a server that can't have both addresses announces neither, and exits with 1" {
+  scenarios.run(main, autostart: false, () => {
+    scenarios.listen_at("other program", 7001)
+    (public, private) = each((8090, 7001), (7001, 7000))
+    ended = run_command("--listen 127.0.0.1:{public} --listen-registry 127.0.0.1:{private}")
+    expect ended.exit_code == 1 and ended.stdout == ""
   })
 }
 

@@ -27,7 +27,7 @@ fn memory_charge(memory_limit: Int) -> Int {
   max(shared / max((shared - reserved_memory) / memory_per_caller, min_callers), memory_per_caller)
 }
 
-pub fn options() -> listener.Options {
+fn common_options() -> listener.Options {
   listener.Options {
     files_per_connection: 0,
     memory_per_connection: runtime.read(:memory_limit).map(memory_charge) else memory_per_caller,
@@ -36,6 +36,27 @@ pub fn options() -> listener.Options {
     // One fast download keeps the core busy, so a caller that waited for a lull could wait for all
     // of it. Downloads take turns by the batch, and a newcomer just joins them.
     queues_new_callers: false,
+  }
+}
+
+// Which of the server's addresses a caller came to.
+pub table Entrance | announcement: Literal {
+  only             | "listening on"  // The notaries and the registry share it.
+  public           | "listening on"
+  registry         | "registry listening on"
+}
+
+pub fn Entrance.options(self) -> listener.Options {
+  if self is not :registry { return common_options() }
+  listener.Options {
+    ..common_options(),
+    // The library takes these out of the public address's places, so the reserve stays whole.
+    max_connections: 2,
+    // So the registry isn't taken for a notary at the same IP address, whose turns it would share.
+    behind_proxy: true,
+    // Busy notaries slow the registry down, which mustn't get it turned away or cut off.
+    accept_queue_timeout: forever,
+    request_read_timeout: none,
   }
 }
 

@@ -19,9 +19,13 @@ fn record_for(block: Int) -> Text {
   if block < small_count { "deed {block}" } else { "{block % 10}".repeat(1 << 20) }
 }
 
-fn start_server(port: net.Port, memory: Setting = "1G", options: [Text] = []) -> exec.Child {
+fn server_command(port: net.Port, options: [Text]) -> exec.Command {
   program = Env.get("PROGRAM") else panic("PROGRAM isn't set")
-  command = exec.any_program(program, ["--listen", "127.0.0.1:{port}"] + options)
+  exec.any_program(program, ["--listen", "127.0.0.1:{port}"] + options)
+}
+
+fn start_server(port: net.Port, memory: Setting = "1G", options: [Text] = []) -> exec.Child {
+  command = server_command(port, options)
   variables = [
     exec.EnvVar { name: "TOKENS", value: "registry:{token}" },
     exec.EnvVar { name: "STET_MEMORY", value: memory },
@@ -178,6 +182,17 @@ fn check_registry_gets_in(port: net.Port) {
   })
 
   stop_server(server)
+}
+
+// The registry's port is another program's, and then the server's own public one.
+fn check_taken_port(port: net.Port) {
+  _taken = net.listen("127.0.0.1", port + 1)
+  for registry_port in [port + 1, port] {
+    command = server_command(port, ["--listen-registry", "127.0.0.1:{registry_port}"])
+    ended = exec.run(command, timeout: 30s) catch e { e.result }
+    if ended.status is not :exited(1) { panic("the server should have exited with 1") }
+    if not ended.unchecked_output.is_empty() { panic("the server said that it was listening") }
+  }
 }
 
 // Makes the server hold all that it may for one caller: a full quota of spans, a reply of the
@@ -364,6 +379,7 @@ fn check_registry_among_busy_notaries(port: net.Port) {
 fn main() {
   port = settings.port("PORT") else panic("PORT isn't set")
   check_registry_gets_in(port)
+  check_taken_port(port)
 
   first_server = start_server(port)
   var caller = Notary.new()
