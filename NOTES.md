@@ -45,6 +45,7 @@
 - Downloads take turns, and a new caller joins them at once, so none waits for another's to end.
 - A connection is closed after a minute of silence, or if a request takes over two minutes to arrive.
   On the registry's own address only the silence counts, since busy notaries can make an append slow.
+- A line that isn't a request, such as `AUTH` with no token, gets `syntax` on the public address too.
 - Anyone who can reach the registry's address can take its two places, with or without a token.
 - A shutdown cuts off a download that lasts more than a few seconds longer. The caller resumes it.
 - Tokens are read at startup, so withdrawing one takes a restart.

@@ -55,8 +55,10 @@ It comes back later, says what it has verified, and moves on to edition 5. After
 **The registry's own address.** With one address, notaries can take every place, and the registry
 then gets `busy`. `--listen-registry HOST:PORT` adds a second address, which you keep private. It has
 2 places that no notary can take, and the public address has 2 fewer. It answers every request, on
-the same register, and an append there still needs a token. The server prints `listening on ADDRESS`
-and `registry listening on ADDRESS`, or exits with 1 if it can't have both.
+the same register, and an append there still needs a token. The public address then answers every
+`AUTH` with `denied`, even for the right token, and those tries count against nobody. The server
+prints `listening on ADDRESS` and `registry listening on ADDRESS`, or exits with 1 if it can't have
+both.
 
 Both addresses share one core, so busy notaries slow an append down, and the registry should allow
 for that. The largest took 8 seconds among 102 who downloaded flat out, and a minute among 1,510 who
@@ -131,7 +133,7 @@ a browser send those.
 | Word | Why |
 |-|-|
 | `syntax` | It isn't a request, a count is 0, a number is over 2^48 − 1, or the line is over 1,024 bytes |
-| `denied` | The token is wrong, or an append came without one |
+| `denied` | The token is wrong, an append came without one, or the registry has to use its own address |
 | `large` | An append has over 3,000 records or 8 MiB, or a record has over 1 MiB |
 | `busy` | The server has no room for another caller, or your public address has tried too many short tokens |
 | `down` | The disk is full, failing or damaged, or memory is short. It can come between two blocks of a reply |
@@ -184,7 +186,9 @@ damaged, or that another program wrote.
   that length's root. It's refused only for a length that's unpublished or older, or a failed read.
 
 **Appending** (src/main.stet, src/talk.stet and src/publishing.stet): only an append asks the store
-for a change, and only after the library has accepted a token on the same connection.
+for a change, and only after the library has accepted a token on the same connection. A connection
+that's marked as the public address's never has a token checked, and never appends. Which connections
+get that mark is only tested.
 
 ## What's checked as it runs
 

@@ -32,7 +32,7 @@ fn run_listener(address: net.Address, entrance: Entrance, tokens: config.Tokens)
     address.port,
     entrance.options(),
     port => Console.line("{entrance.announcement} {address.line_with_port(port)}"),
-    connection => talk.handle_connection(edit connection, tokens),
+    connection => talk.handle_connection(edit connection, entrance, tokens),
     talk.send_goodbye,
   )
   if not has_listened { tasks.quit(1) }

@@ -377,6 +377,33 @@ test "the registry can have both of its places, wherever it calls from" {
   })
 }
 
+test "the public address denies even the right token, and the registry's still needs one" {
+  with_both_addresses(() => {
+    attempt = each(token, "wrong")
+    expect_final_refusal("notary", "AUTH {attempt}\n{append_request(0, "fir")}", "denied")
+    for request in [append_request(0, "fir"), "AUTH wrong\n"] {
+      connect_to("clerk", registry_port)
+      expect_final_refusal("clerk", request, "denied")
+    }
+
+    expect send("registry", "LATEST\n") == empty_edition
+  })
+}
+
+test "tries on the public address don't count against the registry, and tries on its own do" {
+  with_both_addresses("short", () => {
+    for n in 0..100 { expect try_token("8.8.4.4", "guess-{n}") == "ERR denied" }
+
+    expect try_token("8.8.4.4", "short", registry_port) == "OK"
+    for n in 0..30 {
+      expect try_token("8.8.4.4", "guess-{n}", registry_port) == "ERR denied"
+    }
+
+    expect try_token("8.8.4.4", "guess", registry_port) == "ERR busy"
+    expect try_token("8.8.4.4", "short") == "ERR denied"
+  })
+}
+
 // An append is read in turns with the notaries' requests, so enough of those can make it this slow.
 test "an append on the registry's address isn't cut off for being slow, but only for silence" {
   with_both_addresses(() => {

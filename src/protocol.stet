@@ -28,7 +28,7 @@ pub type Request =
 // be a record's bytes or another protocol, and mustn't run as requests.
 pub table Refusal | is_final: Bool {
   syntax          | true   // It isn't a request, or a number is out of range.
-  denied          | true   // The token is wrong, or an append came without one.
+  denied          | true   // The token is wrong or isn't taken here, or an append had none.
   large           | true   // An append is over a limit.
   busy            | true   // The server has no room for the caller just now.
   down            | true   // The disk failed or is full. An append may or may not have been saved.

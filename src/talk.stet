@@ -2,6 +2,7 @@
 import error
 import net
 import runtime
+import server/auth_throttle
 import server/config
 import server/listener
 import ./knowledge { Knowledge }
@@ -63,10 +64,18 @@ pub fn Entrance.options(self) -> listener.Options {
 // What the server remembers about a caller, for as long as its connection lasts.
 type Caller { knowledge: Knowledge = Knowledge.new(), publisher: Publisher? = none }
 
-pub fn handle_connection(edit connection: listener.Connection, tokens: config.Tokens) {
+pub fn handle_connection(
+  edit connection: listener.Connection,
+  entrance: Entrance,
+  tokens: config.Tokens,
+) {
   // An append only follows a sign-in on this same connection, with one of the server's tokens.
   claim before publishing.Publisher.append(_, _, _, _) { publishing.sign_in returned _ }
   claim before publishing.sign_in(_, _, accepted) { identical(accepted, tokens) }
+
+  // On the public address no token is even checked, so a try there can't count against anyone.
+  claim before auth_throttle.verify_token_text(_, _, _) { entrance is not :public }
+  claim before publishing.Publisher.append(_, _, _, _) { entrance is not :public }
 
   var caller = Caller {}
   loop {
@@ -74,7 +83,7 @@ pub fn handle_connection(edit connection: listener.Connection, tokens: config.To
 
     connection.mark_idle()  // A shutdown doesn't wait for a connection that is between requests.
     line = connection.read_line(protocol.max_line_size)
-    caller.respond(edit connection, protocol.parse_request(line), tokens) catch e {
+    caller.respond(edit connection, protocol.parse_request(line), entrance, tokens) catch e {
       refusal: Refusal = match e {
         listener.EndReason(reason) => fail reason
         Refusal(refusal) => refusal
@@ -94,6 +103,7 @@ fn Caller.respond(
   edit self,
   edit connection: listener.Connection,
   request: Request,
+  entrance: Entrance,
   tokens: config.Tokens,
 ) {
   match request {
@@ -110,6 +120,7 @@ fn Caller.respond(
       connection.send(protocol.ok_line)
     }
     :auth(token) => {
+      if entrance is :public { fail Refusal.denied }
       @publisher = publishing.sign_in(connection, token, tokens)
       connection.send(protocol.ok_line)
     }

@@ -73,6 +73,11 @@ fn expect_line(edit connection: listener.Connection, beginning: Str) {
   if not line.starts_with(beginning) { panic("expected {beginning}, and got {line}") }
 }
 
+fn expect_close(edit connection: listener.Connection) {
+  _ = connection.read_some(100) catch :closed { return }
+  panic("the connection is still open")
+}
+
 fn append_records(edit connection: listener.Connection, after: Int, records: [List<u8>]) {
   var request = concat(["APPEND {after} {records.size}\n"])
   for record in records { request.extend(concat(["{record.size}\n", record, "\n"])) }
@@ -172,6 +177,10 @@ fn check_registry_gets_in(port: net.Port) {
 
     connected.send("LATEST\n")
     expect_line(edit connected, edition)
+
+    connected.send("AUTH {token}\n")
+    expect_line(edit connected, "ERR denied")
+    expect_close(edit connected)
 
     with_connection(port + 1, second => {
       second.send("CONFIRM {edition}\nFETCH 2 1\nAPPEND 3 1\n")
