@@ -417,6 +417,68 @@ test "an append on the registry's address isn't cut off for being slow, but only
   })
 }
 
+// ## Starting on data that may be behind
+
+// Stops the server, and copies its folder.
+fn back_up(folder: Str) {
+  send_sigterm()
+  scenarios.main_host().edit_disk(disk => {
+    for path in disk.files.keys() {
+      name = path.strip_prefix("data/") else continue
+      disk.files["{folder}/{name}"] = copy disk.files[path]
+    }
+  })
+}
+
+fn arguments_for(folder: Str, options: Str) -> Text {
+  "--listen 127.0.0.1:8090 --data {folder} {options}"
+}
+
+// Starts the server again, and returns its latest edition. The connection "registry" is signed in.
+fn restart_on(folder: Str, options: Str = "") -> Text {
+  start(arguments_for(folder, options).words().map(word => copy word))
+  close("registry")
+  sign_in("registry")
+  send("registry", "LATEST\n")
+}
+
+// Expects the server not to start, and returns its standard error.
+fn refused_start(folder: Str, options: Str) -> Text {
+  if scenarios.program_is_running() { send_sigterm() }
+  server = scenarios.start_command(arguments_for(folder, options))
+  expect server.wait_for_exit(30s) == 2
+  expect server.stdout() == ""
+  server.stderr()
+}
+
+test "a restored backup can't give a second root to an edition that the server is told of" {
+  with_server(() => {
+    (three, five) = ("--published 3:73d44bd11f94ccc1", "--published 5:cc32adc719456d9c")
+    sign_in("registry")
+    expect send("registry", append_request(0, "ash birch cedar")) == edition_3
+    back_up("copy")
+    expect restart_on("data", three) == edition_3
+    expect send("registry", append_request(3, "dogwood elm")) == edition_5
+    expect restart_on("data", three) == edition_5
+
+    complaint = refused_start("copy", five)
+    expect complaint.contains("5:cc32adc719456d9c") and complaint.contains("3:73d44bd11f94ccc1")
+    expect restart_on("copy") == edition_3
+
+    other_5 = "EDITION 5 b9682845779072db\n"
+    expect send("registry", append_request(3, "fir gum")) == other_5
+    expect refused_start("copy", five).contains("5:b9682845779072db")
+    expect restart_on("copy", three) == other_5
+
+    // This is the root that the first four records would have, had they been published.
+    expect refused_start("data", "--published 4:57eca5aa711d3649").contains("5:cc32adc719456d9c")
+    for value in ["5", "5:cc32"] { _ = refused_start("data", "--published {value}") }
+
+    expect restart_on("data", "--published 0:91df0c78c3e912c9") == edition_5
+    expect restart_on("empty", "--published 0:91df0c78c3e912c9") == empty_edition
+  })
+}
+
 // ## Editions
 
 test "a newer edition comes with just the nodes after the caller's" {
