@@ -1,4 +1,4 @@
-// register --listen HOST:PORT [--listen-registry HOST:PORT] [--data DIR]
+// register --listen HOST:PORT [--listen-registry HOST:PORT] [--data DIR] [--published LENGTH:ROOT]
 //
 // Serves ranges of a growing register, each block with the checksums that its caller still needs.
 // README.md describes the protocol. TOKENS lists those who may append, as name:token,name:token.
@@ -11,6 +11,7 @@ import server/config
 import server/listener
 import server/saved_state
 import server/saved_state_disk
+import ./published { Published }
 import ./publishing
 import ./register { database }
 import ./talk { Entrance }
@@ -20,11 +21,14 @@ claim never uses saved_state.Database.change except [publishing.Publisher.append
 claim never uses publishing.Publisher.append except [talk.handle_connection]
 
 // Serves ranges of a growing register, with the checksums that verify them.
-data Options is cli.Cli {
+data Options {
   listen: net.Address,            // where callers connect
   listen_registry: net.Address?,  // a private address for appends, with places of its own
   data: cli.File?,                // the folder that holds the register (data by default)
+  published: List<Published>,     // refuse to start unless the data has this edition
 }
+
+Options is cli.Cli { published as "--published LENGTH:ROOT" }
 
 fn run_listener(address: net.Address, entrance: Entrance, tokens: config.Tokens) {
   has_listened = listener.serve(

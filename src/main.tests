@@ -435,9 +435,9 @@ fn arguments_for(folder: Str, options: Str) -> Text {
 }
 
 // Starts the server again, and returns its latest edition. The connection "registry" is signed in.
-fn restart_on(folder: Str, options: Str = "") -> Text {
+fn restart_on(folder: Str, options: Str = "", port: net.Port = 8090) -> Text {
   start(arguments_for(folder, options).words().map(word => copy word))
-  close("registry")
+  connect_to("registry", port)
   sign_in("registry")
   send("registry", "LATEST\n")
 }
@@ -476,6 +476,65 @@ test "a restored backup can't give a second root to an edition that the server i
 
     expect restart_on("data", "--published 0:91df0c78c3e912c9") == edition_5
     expect restart_on("empty", "--published 0:91df0c78c3e912c9") == empty_edition
+  })
+}
+
+// Each append adds one or two records, which are all "ash" or all "elm". So two histories often
+// have the same length, with the same root or another.
+type Append = one_ash | one_elm | two_ash | two_elm
+type Appends = List<Append> where it.size <= 3
+
+// Makes the appends, and adds the line of each new edition to `history`.
+fn make_appends(edit history: List<Text>, appends: [Append]) {
+  for append in appends {
+    words = match append {
+      :one_ash => "ash"
+      :one_elm => "elm"
+      :two_ash => "ash ash"
+      :two_elm => "elm elm"
+    }
+
+    length = history[history.size - 1].words().get(1)?.to_int() else panic("it's no edition")
+    history.push(send("registry", append_request(length, words)))
+  }
+}
+
+// Turns an EDITION line into LENGTH:ROOT.
+fn as_option_value(line: Str) -> Text { line.words().list()[1..].join(":") }
+
+test "a server starts just if its data has each edition that it's told of, whatever was lost" (
+  kept: Appends,
+  lost: Appends,
+  since_restore: Appends,
+  choices: (u8, u8?),
+  has_both_addresses: Bool,
+) {
+  with_server(() => {
+    var real: List<Text> = [empty_edition]
+    sign_in("registry")
+    make_appends(edit real, kept)
+    back_up("copy")
+    var restored = copy real
+    _ = restart_on("data")
+    make_appends(edit real, lost)
+    _ = restart_on("copy")
+    make_appends(edit restored, since_restore)
+
+    var told: List<Text> = [real[choices.0 % real.size]]
+    if choices.1 is some(choice) { told.push(real[choice % real.size]) }
+    var options = told.map(it => "--published {as_option_value(it)}").join(" ")
+    if has_both_addresses { options += " --listen-registry 127.0.0.1:7000" }
+
+    latest = restored[restored.size - 1]
+    if told.first_where(it => not restored.has(it)) is some(missing) {
+      complaint = refused_start("copy", options)
+      for edition in [missing, latest] { expect complaint.contains(as_option_value(edition)) }
+
+      expect restart_on("copy") == latest
+    } else {
+      port: net.Port = if has_both_addresses { registry_port } else { 8090 }
+      expect restart_on("copy", options, port) == latest
+    }
   })
 }
 

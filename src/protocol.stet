@@ -46,9 +46,7 @@ pub fn parse_request(line: [u8]) -> Request {
     ["LATEST"] => :latest
     ["ROOT", length] => :root(parse_length(length))
     ["EXTEND", length] => :extend(parse_length(length))
-    ["CONFIRM", "EDITION", length, root] => {
-      :confirm_edition(Edition { length: parse_length(length), root: parse_checksum(root) })
-    }
+    ["CONFIRM", "EDITION", length, root] => :confirm_edition(parse_edition(length, root))
     ["FETCH", first, count] => :fetch(parse_blocks(first, count))
     ["CONFIRM", "BLOCKS", first, count] => :confirm_blocks(parse_blocks(first, count))
     ["AUTH", _, ..] => :auth(text.trim().trim_prefix("AUTH").trim())  // A token may have spaces.
@@ -72,6 +70,10 @@ fn parse_count(digits: [u8]) -> Length {
 fn parse_blocks(first: Str, count: Str) -> Span {
   start = parse_length(first)
   Span { start, end: Length.of(start + parse_count(count)) else fail Refusal.syntax }
+}
+
+pub fn parse_edition(length: Str, root: Str) -> Edition {
+  Edition { length: parse_length(length), root: parse_checksum(root) }
 }
 
 fn parse_checksum(digits: Str) -> Checksum {
