@@ -9,9 +9,6 @@
 - **Is 100,000 spans enough for one notary?** One that confirms every edition and fetches few blocks
   reaches that after 100,000 appends. It must then reconnect and confirm less, and is sent some nodes
   again. The alternative is a larger quota, and so fewer callers.
-- **What if the server is started on an older copy of its data?** It can't tell, so it may publish a
-  length again with another root, and notaries who had the first get `diverged`. The same goes for a
-  log that's cut short after a crash. The alternative is to be told the last edition at startup.
 - **Is a forged block in scope?** No. The spec asks for ordinary checksums, and roots are not signed.
 - **How long is a caller remembered?** For one connection. A caller that comes back says again what
   it has verified, so the server never leaves out a node that the caller has lost meanwhile.
@@ -32,6 +29,7 @@
 6. Only the registry can append.
 7. However many notaries are connected, and whatever they send, the registry can connect to its own
    address and publish.
+8. A server that's told of an edition never serves or appends to a register that lacks it.
 
 ## Other rules
 
@@ -48,4 +46,7 @@
 - A line that isn't a request, such as `AUTH` with no token, gets `syntax` on the public address too.
 - Anyone who can reach the registry's address can take its two places, with or without a token.
 - A shutdown cuts off a download that lasts more than a few seconds longer. The caller resumes it.
+- If `--published` is given more than once, the data has to have each of those editions.
+- A start that `--published` refuses still opens the store. So on a folder with no data it leaves an
+  empty register, which `DATA_THERE=1` accepts from then on. With `DATA_THERE=1` it creates nothing.
 - Tokens are read at startup, so withdrawing one takes a restart.

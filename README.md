@@ -74,6 +74,21 @@ may not fit. A request that runs out of memory can end its connection with no re
 and the server will refuse that. Keep backups, since a damaged file stops the server from starting,
 or stops the reads that meet it and in the end all appends.
 
+**Data that's behind.** After a restore, or with a log that was cut short, the server can't tell
+that it has lost editions. It would publish those lengths again with other roots, and notaries would
+get `diverged`. So start it with the last edition that the registry knows it published, as in
+`--published 5:cc32adc719456d9c`. If the data has that edition with that root, as its latest or an
+earlier one, the server starts as usual. Otherwise it listens on nothing, leaves the register as it
+was, names that edition and the data's latest on standard error, and exits with 2. A malformed value
+exits with 2 as well. **Editions after the one named aren't protected,** so keep the option up to date.
+
+To recover from a refusal:
+
+1. Start without the option, with `--listen` on an address that notaries can't reach.
+2. Send the lost appends again, in order, with the same records and the same lengths. Each should
+   give the root that it gave before.
+3. Restart with the option, on the usual addresses.
+
 ## The tree
 
 Each record is one block, and blocks are numbered from 0. The node `(level, index)` covers the
@@ -190,6 +205,10 @@ for a change, and only after the library has accepted a token on the same connec
 that's marked as the public address's never has a token checked, and never appends. Which connections
 get that mark is only tested.
 
+**Starting** (src/main.stet and src/published.stet): no port is opened until each edition that the
+server was told of has been found in the saved register, with that root. Unless a read fails, a
+register that has them all passes that check. As above, this says nothing of a damaged folder.
+
 ## What's checked as it runs
 
 The store refuses any change that shrinks the register, alters or removes a root, node or record, or
@@ -201,6 +220,8 @@ gives a root to any length but the one that it grows to.
   own connection's confirmations. So are the replies to `LATEST`, `ROOT` and `CONFIRM`, and the other
   refusals. A strict caller that shares no code with the server checks generated downloads, with
   appends, interruptions and several batches, and complains of any node too many or too few.
+- Reading `--published`, and a refused start's exit status, its message and that it leaves the register
+  as it was, on generated backups and restores.
 - That a wrong token is refused, and that a token never reaches a reply, the log or the disk.
 - That one of several racing appends wins, and that an append is whole or absent, and kept once it's
   acknowledged, through crashes, power failures and a bad disk.
@@ -222,5 +243,6 @@ second, in about 100 MB of memory. The register is on disk, and the server uses 
 | register | The stored tables, and appending |
 | protocol | Requests and replies on the wire |
 | reading, publishing | The notaries' requests, and the registry's |
+| published | The edition that the data must have at startup |
 | resuming, checking | Only proofs, about a caller that resumes, and one that checks a block |
 | talk, main | One connection's loop, and starting up |

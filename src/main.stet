@@ -20,6 +20,10 @@ import ./talk { Entrance }
 claim never uses saved_state.Database.change except [publishing.Publisher.append]
 claim never uses publishing.Publisher.append except [talk.handle_connection]
 
+// Only `run_listeners` opens a port or serves a caller, so its claims cover the whole program.
+claim never uses network except [run_listeners]
+claim never uses talk.handle_connection except [run_listeners]
+
 // Serves ranges of a growing register, with the checksums that verify them.
 data Options {
   listen: net.Address,            // where callers connect
@@ -43,6 +47,12 @@ fn run_listener(address: net.Address, entrance: Entrance, tokens: config.Tokens)
 }
 
 fn run_listeners(options: Options, tokens: config.Tokens) {
+  // No port is opened until the register is found to have each edition that the server was told of.
+  claim before run_listener(_, _, _) { published.require_all(options.published) returned _ }
+  claim before config.reserve_port(_, _) { published.require_all(options.published) returned _ }
+  claim never uses network except [run_listener, config.reserve_port]
+
+  published.require_all(options.published)
   public = options.listen
   private = options.listen_registry else return run_listener(public, :only, tokens)
 

@@ -479,6 +479,24 @@ test "a restored backup can't give a second root to an edition that the server i
   })
 }
 
+test "a log that was cut short is refused too, until the lost append has been sent again" {
+  with_five_records(() => {
+    five = "--published 5:cc32adc719456d9c"
+    scenarios.kill()
+    scenarios.main_host().edit_disk(disk => {
+      for path in disk.files.keys() {
+        edit contents = disk.files[path]
+        if contents.find_bytes("dogwood") is some(at) { contents.truncate(at) }
+      }
+    })
+
+    expect refused_start("data", five).contains("3:73d44bd11f94ccc1")
+    expect restart_on("data") == edition_3
+    expect send("registry", append_request(3, "dogwood elm")) == edition_5
+    expect restart_on("data", five) == edition_5
+  })
+}
+
 // Each append adds one or two records, which are all "ash" or all "elm". So two histories often
 // have the same length, with the same root or another.
 type Append = one_ash | one_elm | two_ash | two_elm

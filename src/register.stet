@@ -85,6 +85,12 @@ pub spec fn Register.is_published(self, length: Length) -> Bool {
   length == 0 or @roots.row(length) is not none
 }
 
+// Whether that length was published, with that root. Only a sound register has roots to go by.
+pub spec fn Register.has_edition(self, edition: Edition) -> Bool {
+  @is_published(edition.length)
+    and if @is_sound() { edition.root == @root_from_peaks(edition.length) }
+}
+
 // Whether the latest length is published, and each root is that of a length within the register.
 spec fn Register.has_right_roots(self) -> Bool {
   @is_published(@length) and every length: Int {
