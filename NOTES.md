@@ -4,11 +4,6 @@
 
 - **Who may read, and who may append?** The spec names no accounts. Anyone who can reach the port
   may read the whole register, and only a holder of a token may append.
-- **Should guesses at a token be limited on a private network?** They aren't, since behind a proxy
-  one guesser could then lock out the registry. A long random token is the defense.
-- **Is 100,000 spans enough for one notary?** One that confirms every edition and fetches few blocks
-  reaches that after 100,000 appends. It must then reconnect and confirm less, and is sent some nodes
-  again. The alternative is a larger quota, and so fewer callers.
 - **Is a forged block in scope?** No. The spec asks for ordinary checksums, and roots are not signed.
 - **How long is a caller remembered?** For one connection. A caller that comes back says again what
   it has verified, so the server never leaves out a node that the caller has lost meanwhile.
@@ -37,6 +32,8 @@
   A false confirmation only leaves that caller short of nodes.
 - To compare an old root with a newer edition, begin a new connection, and `EXTEND` to the old length
   first. A connection never goes back to an older edition.
+- A notary that confirms every edition and fetches few blocks reaches its quota after 100,000 appends.
+  It must then reconnect and confirm less, and is sent some nodes again.
 - A record may be empty, and may hold any bytes.
 - After `ERR down` or no reply, an append may or may not have been published. Send it again: `stale`
   means that it, or someone else's, got there first, and fetching those blocks shows which.

@@ -13,7 +13,9 @@ Anyone who can reach the port may read. `TOKENS` lists those who may append, as
 `name:token,name:token`, and without it nobody may. There's no TLS, so append over a network that
 you trust. Make each token random and at least 16 bytes long, since guesses are hardly limited: a
 public address gets 30 wrong tries at shorter tokens and then one every 2 seconds, and there's no
-limit on longer ones, or for a local or private address. From another bash shell:
+limit on longer ones, or for a local or private address, where one guesser behind a proxy could lock
+out the registry. A token may not sign in if it has over 1,019 bytes, or if its `AUTH` line looks like
+HTTP, as one that ends in ` HTTP/1.1` does. From another bash shell:
 
     ask() { (exec 3<>/dev/tcp/127.0.0.1/9000; printf "$1" >&3; timeout 1 cat <&3); }
 
