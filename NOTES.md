@@ -46,4 +46,5 @@
 - If `--published` is given more than once, the data has to have each of those editions.
 - A start that `--published` refuses still opens the store. So on a folder with no data it leaves an
   empty register, which `DATA_THERE=1` accepts from then on. With `DATA_THERE=1` it creates nothing.
+- Data that's too damaged to open exits with 4, with or without `--published`.
 - Tokens are read at startup, so withdrawing one takes a restart.

@@ -12,10 +12,10 @@ interrupted download can go on in the newer one. The checksums catch accidents, 
 Anyone who can reach the port may read. `TOKENS` lists those who may append, as
 `name:token,name:token`, and without it nobody may. There's no TLS, so append over a network that
 you trust. Make each token random and at least 16 bytes long, since guesses are hardly limited: a
-public address gets 30 wrong tries at shorter tokens and then one every 2 seconds, and there's no
-limit on longer ones, or for a local or private address, where one guesser behind a proxy could lock
-out the registry. A token may not sign in if it has over 1,019 bytes, or if its `AUTH` line looks like
-HTTP, as one that ends in ` HTTP/1.1` does. From another bash shell:
+public IP address gets 30 wrong tries at shorter tokens and then one every 2 seconds. There's no
+limit on longer ones, or for a local or private IP address, since one guesser behind a proxy could
+then lock out the registry. A token may not sign in if it has over 1,019 bytes, or if its `AUTH` line
+looks like HTTP, as one that ends in ` HTTP/1.1` does. From another bash shell:
 
     ask() { (exec 3<>/dev/tcp/127.0.0.1/9000; printf "$1" >&3; timeout 1 cat <&3); }
 
@@ -68,9 +68,9 @@ sent the costliest confirmations.
 
 **Memory.** `STET_MEMORY=1G` sets the server's limit, which is otherwise the container's or the
 machine's. It takes as many callers as leave room for the largest append: 8 with 256 MiB, and one
-more for each further 8 MiB, so 104 with 1 GiB. Those include the registry's 2 places, which
-leave 6 and 102 for the public address. With under 256 MiB it still takes up to 8, and a large append
-may not fit. A request that runs out of memory can end its connection with no reply.
+more for each further 8 MiB, so 104 with 1 GiB. With `--listen-registry`, that leaves 6 and 102 for
+the public address. With under 256 MiB it still takes up to 8 in all, and a large append may not fit.
+A request that runs out of memory can end its connection with no reply.
 
 **Data.** A folder with no data starts an empty register, so set `DATA_THERE=1` after the first run,
 and the server will refuse that. Keep backups, since a damaged file stops the server from starting,
@@ -152,7 +152,7 @@ a browser send those.
 | `syntax` | It isn't a request, a count is 0, a number is over 2^48 − 1, or the line is over 1,024 bytes |
 | `denied` | The token is wrong, an append came without one, or the registry has to use its own address |
 | `large` | An append has over 3,000 records or 8 MiB, or a record has over 1 MiB |
-| `busy` | The server has no room for another caller, or your public address has tried too many short tokens |
+| `busy` | The server has no room for another caller, or your public IP address has tried too many short tokens |
 | `down` | The disk is full, failing or damaged, or memory is short. It can come between two blocks of a reply |
 | `stale` | An append names a length that isn't the latest |
 | `unpublished` | No edition has that length |
