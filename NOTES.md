@@ -13,11 +13,14 @@
 - **How do records relate to blocks?** Each record is one block, of any size up to a limit.
 - **When is a length published?** At the end of each append, which may hold many records. The
   lengths in the middle of an append are not editions.
+- **What if the first start on an older folder can't read or save it all?** The server exits without
+  listening, as it couldn't give whole histories. The next start goes on from where that one stopped.
 
 ## Rules that must always hold
 
-1. I can check each block as soon as it and its nodes have arrived.
-2. I am never sent a node that I have confirmed, or can compute from those that I have confirmed.
+1. I can check each block of a range or a history as soon as it and its nodes have arrived.
+2. I am never sent a node that I have confirmed, or can compute from those that I have confirmed and
+   the blocks before it in the same reply.
 3. An edition's root never changes, and nor does any record in it.
 4. I can check that a newer edition extends mine, and what I verified under mine still counts.
 5. An append is published whole or not at all, and one that was acknowledged is never lost.
@@ -25,6 +28,8 @@
 7. However many notaries are connected, and whatever they send, the registry can connect to its own
    address and publish.
 8. A server that's told of an edition never serves or appends to a register that lacks it.
+9. A history that ends in `END` has every block of my parcels in that range, once and in order, and
+   no other, whenever they were appended.
 
 ## Other rules
 
@@ -37,7 +42,10 @@
 - A record may be empty, and may hold any bytes.
 - After `ERR down` or no reply, an append may or may not have been published. Send it again: `stale`
   means that it, or someone else's, got there first, and fetching those blocks shows which.
-- Downloads take turns, and a new caller joins them at once, so none waits for another's to end.
+- Downloads and histories take turns, and a new caller joins them at once, so none waits for
+  another's to end.
+- A form feed doesn't end a record's first word, so a `HISTORY` line that has one gets `syntax`,
+  though other requests take it for a space.
 - A connection is closed after a minute of silence, or if a request takes over two minutes to arrive.
   On the registry's own address only the silence counts, since busy notaries can make an append slow.
 - A line that isn't a request, such as `AUTH` with no token, gets `syntax` on the public address too.
