@@ -10,7 +10,7 @@ pub const max_line_size = 1_024
 // The limits on one append.
 pub const max_record_size = 1 << 20
 pub const max_append_size = 8 << 20
-const max_append_records = 3_000  // Each is about three rows, and a change should keep to 10,000.
+const max_append_records = 3_000  // Each is about four rows, and other changes wait for them all.
 
 pub type RecordCount = Int where 1 <= it <= max_append_records
 

@@ -2,7 +2,10 @@
 import server/saved_state
 import server/store
 import ./checksum { Checksum }
+import ./parcel
 import ./tree { Length, Node }
+
+part indexing
 
 pub data Edition { length: Length, root: Checksum }
 
@@ -16,6 +19,8 @@ pub type Register {
   records: store.Table<Int, List<u8>, store.OnDisk> = store.Table(),  // by block
   nodes: store.Table<NodeKey, Checksum, store.OnDisk> = store.Table(),
   roots: store.Table<Int, Checksum, store.OnDisk> = store.Table(),  // by published length
+  entries: store.Table<EntryKey, Entry, store.OnDisk> = store.Table(),
+  pub readonly indexed: Length = 0,  // how many of the first blocks `entries` covers
 }
 
 pub Register is store.Tables
@@ -35,6 +40,9 @@ pub Register is saved_state.Stored {
 
     roots_stay = after.roots.all_old_rows(before.roots, _ => false)
     tx.guard_rule("a root is never changed or removed", roots_stay)
+
+    entries_stay = after.entries.all_old_rows(before.entries, _ => false)
+    tx.guard_rule("a parcel's entry is never removed", entries_stay)
 
     has_grown = after.length > before.length
     roots_are_new =
@@ -213,6 +221,7 @@ pub fn Register.append(edit self, records: [List<u8>]) -> Edition {
     invariant @extends(old self) and @length == old @length + done
 
     @push(record)
+    if @indexed == @length - 1 { @index_next(record) }
   }
 
   root = checksum.of_edition(@length, @checksums_at(tree.peaks(@length)))

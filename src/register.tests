@@ -71,6 +71,7 @@ test "the store lets a change add to the register, and do nothing else" {
   expect not is_allowed(register => register.roots.remove(3))
   expect not is_allowed(register => register.records.remove(0))
   expect not is_allowed(register => register.nodes.remove(key_of(tree.leaf(0))))
+  expect not is_allowed(register => register.entries.remove(("ash", 0)))
 }
 
 test "the store doesn't let a change publish a length that was passed over, or not reached" {
@@ -80,4 +81,14 @@ test "the store doesn't let a change publish a length that was passed over, or n
     if does_grow { _ = register.append(records("dogwood elm")) }
     register.roots.put(length, 0)
   })
+}
+
+// ## Parcels
+
+test "an append indexes each record that has a parcel" {
+  var register = Register {}
+  _ = register.append(records("7/1 12/3 é"))
+  _ = register.append(records("7/1"))
+  expect register.entries.all().keys() == [("12/3", 1), ("7/1", 0), ("7/1", 3)]
+  expect register.indexed == 4
 }

@@ -1,0 +1,18 @@
+// Which blocks are on each parcel.
+//
+// This is a table of its own, since a proof can't tell which rows one of the store's indexes finds
+// on disk.
+part of register
+
+// A parcel and a block, so that each parcel's entries lie together, in order.
+type EntryKey = (Text, Int)
+
+data Entry {}  // The key says it all.
+
+// Indexes the first block that isn't yet, which holds this record.
+fn Register.index_next(edit self, record: [u8]) {
+  require @indexed < @length
+
+  if parcel.of_record(record) is some(name) { @entries.put((name, @indexed), Entry {}) }
+  @indexed += 1
+}
