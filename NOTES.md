@@ -13,8 +13,9 @@
 - **How do records relate to blocks?** Each record is one block, of any size up to a limit.
 - **When is a length published?** At the end of each append, which may hold many records. The
   lengths in the middle of an append are not editions.
-- **What if the first start on an older folder can't read or save it all?** The server exits without
-  listening, as it couldn't give whole histories. The next start goes on from where that one stopped.
+- **What if the first start on an older folder can't read or save it all?** A damaged file or a full
+  disk didn't stop the server before, so it logs that and listens. A history that goes beyond the
+  records that were indexed gets `down`, until a later start has indexed the rest.
 
 ## Rules that must always hold
 

@@ -16,3 +16,18 @@ fn Register.index_next(edit self, record: [u8]) {
   if parcel.of_record(record) is some(name) { @entries.put((name, @indexed), Entry {}) }
   @indexed += 1
 }
+
+// One change indexes no more blocks than this, and stops once it has read this many bytes.
+const blocks_per_change = 3_000
+const bytes_per_change = 8 << 20
+
+// Indexes some of the blocks that an earlier server appended, which kept no entries.
+pub fn Register.index_more(edit self) {
+  end = min(@indexed + blocks_per_change, @length)
+  var size = 0
+  while @indexed < end and size < bytes_per_change {
+    record = @record(@indexed)
+    size += record.size
+    @index_next(record)
+  }
+}

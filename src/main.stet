@@ -15,9 +15,16 @@ import ./published { Published }
 import ./publishing
 import ./register { database }
 import ./talk { Entrance }
+import ./upgrading
 
-// Nothing changes the register but an append, which `talk` only makes for a caller that signed in.
-claim never uses saved_state.Database.change except [publishing.Publisher.append]
+// Apart from indexing its older records, nothing changes the register but an append, which `talk`
+// only makes for a caller that signed in.
+claim never uses saved_state.Database.change except [
+  publishing.Publisher.append,
+  upgrading.index_older_records,
+]
+
+claim never uses register.Register.append except [publishing.Publisher.append]
 claim never uses publishing.Publisher.append except [talk.handle_connection]
 
 // Only `run_listeners` opens a port or serves a caller, so its claims cover the whole program.
@@ -53,6 +60,7 @@ fn run_listeners(options: Options, tokens: config.Tokens) {
   claim never uses network except [run_listener, config.reserve_port]
 
   published.require_all(options.published)
+  upgrading.index_older_records()  // An earlier server can't open the data after this.
   public = options.listen
   private = options.listen_registry else return run_listener(public, :only, tokens)
 

@@ -908,3 +908,34 @@ test "the notary complains of a node too many or too few" {
     expect caller.receive("NODE 0 1 95ee6d5e311abdf6\n{block_2}") fails :surplus_node
   })
 }
+
+// ## A folder from before histories
+
+const edition_6 = "EDITION 6 bb6b47b2917468d3\n"
+
+// The last server without histories wrote this, by appending the first six deeds. The files that
+// only reserve room, and the zeros at the end of the log, are left out.
+const older_folder = embed "../test/older_folder/"
+
+// Nothing is running when the scenario begins.
+fn with_older_folder(scenario: fn()) {
+  settings: List<Str> = ["--listen", "127.0.0.1:8090", "TOKENS=registry:{token}"]
+  scenarios.run(main, autostart: false, settings: settings, () => {
+    scenarios.main_host().edit_disk(disk => {
+      for (name, bytes) in older_folder { disk.files["data/{name}"] = copy bytes }
+    })
+
+    scenario()
+  })
+}
+
+test "an older folder is indexed once, by the first start that isn't refused" {
+  with_older_folder(() => {
+    expect not refused_start("data", "--published 5:cc32adc719456d9c").contains("indexing")
+    for is_first in [true, false] {
+      since = checkpoint()
+      expect restart_on("data") == edition_6
+      expect since.was_logged("indexing 6 older records") == is_first
+    }
+  })
+}

@@ -92,3 +92,34 @@ test "an append indexes each record that has a parcel" {
   expect register.entries.all().keys() == [("12/3", 1), ("7/1", 0), ("7/1", 3)]
   expect register.indexed == 4
 }
+
+// The same register, as it's read from a folder that an earlier server wrote.
+fn Register.unindexed(take self) -> Register {
+  Register { ..self, entries: store.Table(), indexed: 0 }
+}
+
+test "older records get the entries that an append gives, however many changes that takes" {
+  (count, size, change_count) = each((1, 0, 1), (3_000, 0, 1), (3_001, 0, 2), (9, 1 << 20, 2))
+  var appended = Register {}
+  _ = appended.append(List.filled_by(count, i => concat(["{i % 3} ", ".".repeat(size)])))
+
+  var older = (copy appended).unindexed()
+  for _ in 0..change_count {
+    expect older.indexed < count
+    older.index_more()
+  }
+
+  expect older.indexed == count
+  expect older.entries.all().keys() == appended.entries.all().keys()
+}
+
+test "an append doesn't make older records count as indexed" {
+  var first = Register {}
+  _ = first.append(records("7/1"))
+  var register = first.unindexed()
+  _ = register.append(records("12/3"))
+  expect register.indexed == 0
+
+  register.index_more()
+  expect register.entries.all().keys() == [("12/3", 1), ("7/1", 0)]
+}

@@ -1,0 +1,2 @@
+
+377084728 3403 11 2 2748
