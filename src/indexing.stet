@@ -9,6 +9,8 @@ type EntryKey = (Text, Int)
 
 data Entry {}  // The key says it all.
 
+// ## Adding entries
+
 // Indexes the first block that isn't yet, which holds this record.
 fn Register.index_next(edit self, record: [u8]) {
   require @indexed < @length
@@ -30,4 +32,37 @@ pub fn Register.index_more(edit self) {
     size += record.size
     @index_next(record)
   }
+}
+
+// ## Finding blocks
+
+// The blocks that a search found, which are all that there are before `end`.
+pub data Found { blocks: List<Length>, end: Length }
+
+// Returns the first blocks of the range that are on any of the parcels, and no more than `limit`.
+// That takes one lookup for each parcel and one for each block, whatever lies between them.
+pub fn Register.find_blocks(self, parcels: [Parcel], range: Span, limit: Size) -> Found {
+  require range.end <= @indexed
+
+  var upcoming = List<Length>()  // each parcel's next block
+  for name in parcels { upcoming.push(@first_block_on(name, range)) }
+
+  var blocks = List<Length>()
+  loop {
+    block = upcoming.min() else range.end
+    if block == range.end or blocks.size == limit { return Found { blocks, end: block } }
+
+    blocks.push(block)
+    rest = Span { start: block + 1, end: range.end }
+    for i, name in parcels {
+      if upcoming[i] == block { upcoming[i] = @first_block_on(name, rest) }
+    }
+  }
+}
+
+// Returns the range's end if the parcel has no block in it.
+fn Register.first_block_on(self, name: Parcel, range: Span) -> Length {
+  keys = @entries.all().from((name, range.start)).before((name, range.end)).limit(1).keys()
+  (_, block) = keys.first() else return range.end
+  block
 }

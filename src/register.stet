@@ -2,7 +2,8 @@
 import server/saved_state
 import server/store
 import ./checksum { Checksum }
-import ./parcel
+import ./parcel { Parcel }
+import ./spans { Span }
 import ./tree { Length, Node }
 
 part indexing

@@ -123,3 +123,27 @@ test "an append doesn't make older records count as indexed" {
   register.index_more()
   expect register.entries.all().keys() == [("12/3", 1), ("7/1", 0)]
 }
+
+// Some of these begin or end as others do, and the last is no parcel.
+const first_words: List<Text> = ["1", "12", "12/3", "12/34", "2/3", "a/9", "A/9", "~", "é"]
+
+test "a search finds what reading every record of the range would, as far as its limit allows" (
+  choices: List<u8>,
+  named: List<u8>,
+  bounds: (u8, u8),
+  limit: u8,
+) {
+  words = choices.map(choice => copy first_words[choice % 9])
+  var register = Register {}
+  for word in words { _ = register.append([concat([word, " grant"])]) }
+
+  parcels = named.map(choice => Parcel(copy first_words[choice % 8]))
+  start = bounds.0 % (words.size + 1)
+  end = words.size - bounds.1 % (words.size - start + 1)
+  in_range = List.filled_by(end - start, i => start + i)
+  all = in_range.filter(block => parcels.any(name => name == words[block]))
+
+  found = register.find_blocks(parcels, Span { start, end }, limit)
+  expect found.blocks == all.first_items(limit)
+  expect found.end == (all.get(limit) else end)
+}
