@@ -41,6 +41,13 @@ pub fn blocks_before(block: Length, reply: Span) -> Span {
   if block == reply.start { no_blocks } else { Span { start: reply.start, end: block } }
 }
 
+// In a history, the last block so far stands for them all. They go up, so a node that's above both
+// an earlier one and the next is above the last too.
+pub fn just(last: Length?) -> Span {
+  block = last else return no_blocks
+  Span { start: block, end: block + 1 }
+}
+
 // Whether the caller has both of the node's children, or as much of them as is in its edition.
 fn Knowledge.has_opened(self, node: Node, earlier: Span) -> Bool {
   claim never panics

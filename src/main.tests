@@ -909,9 +909,101 @@ test "the notary complains of a node too many or too few" {
   })
 }
 
-// ## A folder from before histories
+// ## Histories
+
+const deeds: List<Text> = [
+  "12/3 grant", "12/34 grant", "7/1 grant", "12/3 mortgage", " 12/3 note", "7/1",
+  "12/3\tsale", "A/9 grant", "12/3 discharge", "a/9 grant",
+]
 
 const edition_6 = "EDITION 6 bb6b47b2917468d3\n"
+const edition_10 = "EDITION 10 90db305b1ab895ac\n"
+
+// Appends on the connection "registry", and returns the reply.
+fn append_records(after: Int, records: [Text]) -> Text {
+  lines = records.map(record => "{record.size}\n{record}\n")
+  send("registry", "APPEND {after} {records.size}\n{lines.join("")}")
+}
+
+// Runs a server that has published edition 6, which the connection "notary" has confirmed.
+fn with_six_deeds(scenario: fn()) {
+  with_server(() => {
+    sign_in("registry")
+    expect append_records(0, deeds[..6]) == edition_6
+    expect send("notary", "HISTORY 0 6 12/3\n") == "ERR range\n"
+    expect send("notary", "CONFIRM {edition_6}") == "OK\n"
+    scenario()
+  })
+}
+
+const first_nodes = "NODE 0 1 18926c8c7ace3bfb\nNODE 1 1 4cf908d947d847f7\n"
+const grant = "BLOCK 0 10\n12/3 grant\n"
+const mortgage = "BLOCK 3 13\n12/3 mortgage\n"
+const sale = "BLOCK 6 9\n12/3\tsale\n"
+const discharge = "BLOCK 8 14\n12/3 discharge\n"
+
+test "a history has each block of its parcels once, in order, and the request confirms nothing" {
+  with_six_deeds(() => {
+    expect send("notary", "HISTORY 0 6 12/3\n")
+      == "{first_nodes}{grant}NODE 0 2 84062611db60ce37\n{mortgage}END\n"
+    expect send("notary", "HISTORY 0 6 7/1 12/3 7/1\n")
+      == "{first_nodes}{grant}NODE 0 3 8ac9264065177c59\nBLOCK 2 9\n7/1 grant\n{mortgage}"
+        + "NODE 0 4 9766c17a8328d3ce\nBLOCK 5 3\n7/1\nEND\n"
+  })
+}
+
+test "a history with no match is just its end" {
+  with_six_deeds(() => {
+    request = each("0 6 12", "1 2 12/3", "0 6 {"x".repeat(64)}", "0 6 HTTP/1.1")
+    expect send("notary", "HISTORY {request}\n") == "END\n"
+  })
+}
+
+test "a mistake in a history's request never looks like a clean title" {
+  with_six_deeds(() => {
+    request = each("0 6", "0 0 12/3", "0 6 12/3 é", "0 6 {"x".repeat(65)}")
+    expect_final_refusal(each("notary", "stranger"), "HISTORY {request}\n", "syntax")
+  })
+}
+
+fn expect_whole_history(connection: Str) {
+  expect send(connection, "CONFIRM {edition_10}") == "OK\n"
+  expect send(connection, "HISTORY 0 10 12/3\n")
+    == "{first_nodes}NODE 2 1 dd92dea55119fc79\n{grant}NODE 0 2 84062611db60ce37\n{mortgage}"
+      + "NODE 0 7 2cc1a3b10254d534\nNODE 1 2 8fad7f76b9ef8e57\n{sale}"
+      + "NODE 0 9 b9f36476eaa09b78\n{discharge}END\n"
+}
+
+test "a history leaves out confirmed nodes, goes on in a newer edition, and outlasts a kill" {
+  with_six_deeds(() => {
+    expect send("notary", "CONFIRM BLOCKS 0 1\nHISTORY 1 5 12/3\n")
+      == "OK\nNODE 0 2 84062611db60ce37\n{mortgage}END\n"
+    expect send("notary", "CONFIRM BLOCKS 3 1\nHISTORY 0 6 12/3 12/34\n")
+      == "OK\n{grant}BLOCK 1 11\n12/34 grant\n{mortgage}END\n"
+
+    expect append_records(6, deeds[6..]) == edition_10
+    expect send("notary", "HISTORY 6 4 12/3\n") == "ERR range\n"
+    expect send("notary", "CONFIRM {edition_10}HISTORY 6 4 12/3\n")
+      == "OK\nNODE 0 7 2cc1a3b10254d534\n{sale}NODE 0 9 b9f36476eaa09b78\n{discharge}END\n"
+    expect send("notary", "HISTORY 0 10 A/9\n")
+      == "NODE 0 6 cfc411bf6f1322ea\nBLOCK 7 9\nA/9 grant\nEND\n"
+
+    if each(true, false) { scenarios.kill() } else { power_loss() }
+    start([])
+    expect_whole_history("newcomer")
+  })
+}
+
+test "a history needs no token on either address" {
+  with_both_addresses(() => {
+    sign_in("registry")
+    expect append_records(0, deeds) == edition_10
+    connect_to("clerk", registry_port)
+    for connection in ["notary", "clerk"] { expect_whole_history(connection) }
+  })
+}
+
+// ## A folder from before histories
 
 // The last server without histories wrote this, by appending the first six deeds. The files that
 // only reserve room, and the zeros at the end of the log, are left out.
@@ -937,5 +1029,13 @@ test "an older folder is indexed once, by the first start that isn't refused" {
       expect restart_on("data") == edition_6
       expect since.was_logged("indexing 6 older records") == is_first
     }
+  })
+}
+
+test "a history has an older folder's records, and those appended since" {
+  with_older_folder(() => {
+    expect restart_on("data", "--published 6:bb6b47b2917468d3") == edition_6
+    expect append_records(6, deeds[6..]) == edition_10
+    expect_whole_history("notary")
   })
 }

@@ -1,6 +1,7 @@
 // The requests and replies as they are on the wire. README.md describes them.
 import codec
 import ./checksum { Checksum }
+import ./parcel { Parcel }
 import ./register { Edition }
 import ./spans { Span }
 import ./tree { Length, Node }
@@ -20,6 +21,7 @@ pub type Request =
   | extend(Length)
   | confirm_edition(Edition)
   | fetch(Span)
+  | history(Span, List<Parcel>)
   | confirm_blocks(Span)
   | auth(token: Text)
   | append(after: Length, count: RecordCount)
@@ -42,12 +44,17 @@ pub table Refusal | is_final: Bool {
 
 pub fn parse_request(line: [u8]) -> Request {
   text = line.utf8() else fail Refusal.syntax
-  match text.words().list() {
+  words = text.words().list()
+  match words {
     ["LATEST"] => :latest
     ["ROOT", length] => :root(parse_length(length))
     ["EXTEND", length] => :extend(parse_length(length))
     ["CONFIRM", "EDITION", length, root] => :confirm_edition(parse_edition(length, root))
     ["FETCH", first, count] => :fetch(parse_blocks(first, count))
+    // `words` splits at a form feed too, which would make two names of one that's mistyped.
+    ["HISTORY", first, count, _, ..] if not text.has('\x0c') => {
+      :history(parse_blocks(first, count), parse_parcels(words[3..]))
+    }
     ["CONFIRM", "BLOCKS", first, count] => :confirm_blocks(parse_blocks(first, count))
     ["AUTH", _, ..] => :auth(text.trim().trim_prefix("AUTH").trim())  // A token may have spaces.
     ["APPEND", after, count] => {
@@ -70,6 +77,16 @@ fn parse_count(digits: [u8]) -> Length {
 fn parse_blocks(first: Str, count: Str) -> Span {
   start = parse_length(first)
   Span { start, end: Length.of(start + parse_count(count)) else fail Refusal.syntax }
+}
+
+// Each is only kept once, so that repeating a name makes no more work.
+fn parse_parcels(names: [Str]) -> List<Parcel> {
+  var parcels = List<Parcel>()
+  for name in names {
+    parcels.push_unique(Parcel.of(name) else fail Refusal.syntax)
+  }
+
+  parcels
 }
 
 pub fn parse_edition(length: Str, root: Str) -> Edition {

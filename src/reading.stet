@@ -4,10 +4,13 @@ import server/listener
 import server/saved_state
 import server/store
 import ./knowledge { Knowledge }
+import ./parcel { Parcel }
 import ./protocol { Refusal }
-import ./register { database, Edition, Register }
+import ./register { database, Edition, Found, Register }
 import ./spans { Span }
 import ./tree { Length, Node }
+
+part history
 
 // A range is read and sent in batches of about this many bytes, so it can be of any size.
 const batch_size = 64 << 10

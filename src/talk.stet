@@ -115,6 +115,7 @@ fn Caller.respond(
       connection.send(protocol.ok_line)
     }
     :fetch(blocks) => reading.send_blocks(edit connection, @knowledge, blocks)
+    :history(range, parcels) => reading.send_history(edit connection, @knowledge, parcels, range)
     :confirm_blocks(blocks) => {
       reading.confirm_blocks(edit @knowledge, blocks)
       connection.send(protocol.ok_line)
