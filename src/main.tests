@@ -41,6 +41,12 @@ fn append_request(after: Int, words: Str) -> Text {
   "APPEND {after} {records.size}\n{records.join("")}"
 }
 
+// Appends on the connection "registry", and returns the reply.
+fn append_records(after: Int, records: [Text]) -> Text {
+  lines = records.map(record => "{record.size}\n{record}\n")
+  send("registry", "APPEND {after} {records.size}\n{lines.join("")}")
+}
+
 // Runs a server that has published editions 3 and 5, on the connection "registry".
 fn with_five_records(scenario: fn()) {
   with_server(() => {
@@ -315,10 +321,14 @@ test "whatever fails, an append is whole or absent, and an acknowledged one is k
     expect retry == if latest == edition_5 { "ERR stale\n" } else { edition_5 }
     expect send("notary", "ROOT 3\nLATEST\n") == "{edition_3}{edition_5}"
 
-    // The records and the nodes are all there too.
+    // The records, their parcels' entries and the nodes are all there too.
     var caller = Notary.new()
     caller.move_to("notary", 3)
     caller.move_to("notary", 5)
+    var searcher = copy caller
+    searcher.ask("notary", "HISTORY 0 5 ash dogwood elm\n")
+    expect searcher.arrivals == [0, 3, 4]
+
     caller.ask("notary", "FETCH 0 5\n")
     expect caller.records.values().join(" ") == "ash birch cedar dogwood elm"
   })
@@ -640,12 +650,17 @@ test "a record can be empty, or hold any bytes" {
 
 // ## Whole downloads, which a strict notary checks
 
-fn record_for(block: Int, padding: Size = 0) -> Text { "deed-{block}{".".repeat(padding)}" }
+// The parcels are 0 to 4. Each has some blocks side by side, and some far apart.
+fn parcel_for(block: Int) -> Int { block * block / 7 % 5 }
+
+fn record_for(block: Int, padding: Size = 0) -> Text {
+  "{parcel_for(block)} deed-{block}{".".repeat(padding)}"
+}
 
 // Appends the blocks between two lengths, on the connection "registry".
 fn publish(after: Int, length: Int, padding: Size = 0) {
-  words = List.filled_by(length - after, i => record_for(after + i, padding)).join(" ")
-  expect send("registry", append_request(after, words)).starts_with("EDITION {length} ")
+  records = List.filled_by(length - after, i => record_for(after + i, padding))
+  expect append_records(after, records).starts_with("EDITION {length} ")
 }
 
 fn Notary.ask(edit self, connection: Str, requests: Str) {
@@ -675,8 +690,37 @@ fn Notary.download_part(edit self, connection: Str, first: Int, count: Int, size
   @ask(connection, @resumption())
 }
 
+// Checks that just the parcels' blocks arrive, in order, and then confirms them.
+fn Notary.trace_parcels(
+  edit self,
+  connection: Str,
+  first: Int,
+  count: Int,
+  parcels: [Int],
+  padding: Size = 0,
+) {
+  blocks = List.filled_by(count, i => first + i).filter(block => parcels.has(parcel_for(block)))
+  earlier_count = @arrivals.size
+  @ask(connection, "HISTORY {first} {count} {parcels.map(it => "{it}").join(" ")}\n")
+  expect @arrivals[earlier_count..] == blocks
+  for block in blocks {
+    expect @records.get(block) == record_for(block, padding).into_bytes()
+  }
+
+  if blocks.is_empty() { return }
+  @ask(connection, blocks.map(block => "CONFIRM BLOCKS {block} 1\n").join(""))
+}
+
 type Growth = Int where 1 <= it <= 20
-type Step = grow(Growth) | move_on(u8) | download(u8, u8) | break_off(u8, u8, size: u8)
+type Named = List<u8> where 1 <= it.size <= 4
+
+type Step =
+  | grow(Growth)
+  | move_on(u8)
+  | download(u8, u8)
+  | break_off(u8, u8, size: u8)
+  | history(u8, u8, Named)
+
 type Steps = List<Step> where it.size <= 24
 
 // Turns any two numbers into the first block and the count of a range within a length.
@@ -710,6 +754,10 @@ fn follow(first_length: Growth, steps: [Step], padding: Size) {
         :break_off(a, b, size) => {
           (first, count) = pick_range(caller.length, a, b)
           caller.download_part("notary", first, count, size * (1 + padding / 32))
+        }
+        :history(a, b, named) => {
+          (first, count) = pick_range(caller.length, a, b)
+          caller.trace_parcels("notary", first, count, named.map(it => Int(it) % 6), padding)
         }
       }
     }
@@ -789,7 +837,8 @@ test "a damaged disk ends a reply between two blocks, and the server goes on" {
     var caller = Notary.new()
     caller.move_to("notary", 6_000)
     sim.allow_panics(1)  // The store gives up the read by stopping the task that it runs in.
-    reply = write_bytes("notary", "FETCH 0 6000\nLATEST\n", 10s)
+    request = each("FETCH 0 6000", "HISTORY 0 6000 0 1 2 3 4 Quixotic-jumble")
+    reply = write_bytes("notary", "{request}\nLATEST\n", 10s)
     expect reply.is_closed()
 
     // What came before the refusal is whole blocks, and they check out.
@@ -843,7 +892,7 @@ test "a download that stalls holds nobody up, and is still right after an append
 
     socket = net.connect("127.0.0.1", 8090)
     var stalled = listener.wrap_outgoing(socket.id(), 10s)
-    stalled.send("{slow.resumption()}FETCH 0 13\n")
+    stalled.send("{slow.resumption()}{each("FETCH 0 13", "HISTORY 0 13 0 1 2 3 4")}\n")
     slow.receive(stalled.read_exact(50_000))
     expect slow.records.size == 1
 
@@ -873,6 +922,7 @@ test "notaries download at once while the register grows" {
           var caller = Notary.new()
           caller.move_to("notary-{i}", 11)
           caller.download("notary-{i}", 3 * i, 2)
+          caller.trace_parcels("notary-{i}", 0, 11, [i, 4])
           caller.download("notary-{i}", 0, 11)
         }),
       )
@@ -918,12 +968,6 @@ const deeds: List<Text> = [
 
 const edition_6 = "EDITION 6 bb6b47b2917468d3\n"
 const edition_10 = "EDITION 10 90db305b1ab895ac\n"
-
-// Appends on the connection "registry", and returns the reply.
-fn append_records(after: Int, records: [Text]) -> Text {
-  lines = records.map(record => "{record.size}\n{record}\n")
-  send("registry", "APPEND {after} {records.size}\n{lines.join("")}")
-}
 
 // Runs a server that has published edition 6, which the connection "notary" has confirmed.
 fn with_six_deeds(scenario: fn()) {
@@ -1003,18 +1047,63 @@ test "a history needs no token on either address" {
   })
 }
 
+// A search finds 1,024 blocks, and this has none, one or many after the last full search.
+test "a long history goes on from one search to the next" {
+  with_server(() => {
+    sign_in("registry")
+    publish(0, 3_000)
+    var caller = Notary.new()
+    caller.move_to("notary", 3_000)
+    (count, parcels) =
+      each<(Int, List<Int>)>((1_024, [0, 1, 2, 3, 4]), (2_049, [4, 3, 2, 1, 0]), (2_999, [0, 2, 3]))
+    caller.trace_parcels("notary", 1, count, parcels)
+  })
+}
+
+test "a history that's cut off goes on from a higher first block, in a restored backup" {
+  with_server(() => {
+    sign_in("registry")
+    publish(0, 200)
+    var caller = Notary.new()
+    caller.move_to("before", 200)
+    caller.receive(write_bytes("before", "HISTORY 0 200 1 3\n", 10s).bytes().first_items(1_000))
+    caller.hang_up()
+    next = 1 + (caller.arrivals.last() else panic("no block arrived"))
+    expect next < 100
+
+    back_up("copy")
+    _ = restart_on("copy")
+    caller.ask("after", caller.resumption())
+    caller.trace_parcels("after", next, 200 - next, [1, 3])
+  })
+}
+
+test "a history can name as many parcels as fit in a line" {
+  with_server(() => {
+    sign_in("registry")
+    publish(0, 9)
+    var caller = Notary.new()
+    caller.move_to("notary", 9)
+
+    // The line has 1,024 bytes, and only its last name has any blocks.
+    parcels = List.filled_by(252, i => 100 + i) + [10, 2]
+    caller.trace_parcels("notary", 0, 9, parcels)
+    expect caller.arrivals == [4, 7]
+  })
+}
+
 // ## A folder from before histories
 
 // The last server without histories wrote this, by appending the first six deeds. The files that
 // only reserve room, and the zeros at the end of the log, are left out.
 const older_folder = embed "../test/older_folder/"
 
-// Nothing is running when the scenario begins.
+// The scenario finds that in the folder "older", which no server has opened yet.
 fn with_older_folder(scenario: fn()) {
-  settings: List<Str> = ["--listen", "127.0.0.1:8090", "TOKENS=registry:{token}"]
-  scenarios.run(main, autostart: false, settings: settings, () => {
+  with_server(() => {
+    send_sigterm()
     scenarios.main_host().edit_disk(disk => {
-      for (name, bytes) in older_folder { disk.files["data/{name}"] = copy bytes }
+      for (name, bytes) in older_folder { disk.files["older/{name}"] = copy bytes }
     })
 
     scenario()
@@ -1023,10 +1112,10 @@ fn with_older_folder(scenario: fn()) {
 
 test "an older folder is indexed once, by the first start that isn't refused" {
   with_older_folder(() => {
-    expect not refused_start("data", "--published 5:cc32adc719456d9c").contains("indexing")
+    expect not refused_start("older", "--published 5:cc32adc719456d9c").contains("indexing")
     for is_first in [true, false] {
       since = checkpoint()
-      expect restart_on("data") == edition_6
+      expect restart_on("older") == edition_6
       expect since.was_logged("indexing 6 older records") == is_first
     }
   })
@@ -1034,7 +1123,21 @@ test "an older folder is indexed once, by the first start that isn't refused" {
 
 test "a history has an older folder's records, and those appended since" {
   with_older_folder(() => {
-    expect restart_on("data", "--published 6:bb6b47b2917468d3") == edition_6
+    expect restart_on("older", "--published 6:bb6b47b2917468d3") == edition_6
+    expect append_records(6, deeds[6..]) == edition_10
+    expect_whole_history("notary")
+  })
+}
+
+test "whatever fails in the first start, no history is short, and the next start gives it whole" {
+  with_older_folder(() => {
+    simulate(() => start(["--listen", "127.0.0.1:8090", "--data", "older"]))
+    reply = send("early", "CONFIRM {edition_6}HISTORY 0 6 12/3\n")
+    has_given_up = scenarios.server_log(0).any(it => it.contains("histories are down"))
+    expect reply == "OK\n{first_nodes}{grant}NODE 0 2 84062611db60ce37\n{mortgage}END\n"
+      or (has_given_up and reply == "OK\nERR down\n")
+
+    expect restart_on("older") == edition_6
     expect append_records(6, deeds[6..]) == edition_10
     expect_whole_history("notary")
   })

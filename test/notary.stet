@@ -12,6 +12,7 @@ type Place = (Int, Int)  // a node's level and index
 pub type Notary {
   pub readonly length: Int = 0,
   pub readonly records: Map<Int, List<u8>> = Map(),  // the blocks that it has verified
+  pub readonly arrivals: List<Int> = [],             // the number of each block as it came
   pub readonly reply_count: Int = 0,                 // how many replies have ended
   editions: List<Text> = [],                         // the line of each that it has verified
   verified: Map<Place, u64> = Map(),
@@ -110,6 +111,7 @@ fn Notary.check_block(edit self, block: Int, record: [u8]) {
 
   @accept(@verified.get((level, index)) == sum, learned)
   @records[block] = copy record
+  @arrivals.push(block)
 }
 
 // Computes the new root, and trusts only its own nodes for the blocks of its own edition.
