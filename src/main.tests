@@ -8,6 +8,7 @@ import server/scenarios {
   checkpoint, close, connect_to, count_writes_containing, power_loss, run_command, send_sigterm,
   set_disk_fault, start, wait, write_bytes, write_bytes_until,
 }
+import /test/earlier
 import /test/notary { Notary }
 
 with scenarios
@@ -1141,4 +1142,34 @@ test "whatever fails in the first start, no history is short, and the next start
     expect append_records(6, deeds[6..]) == edition_10
     expect_whole_history("notary")
   })
+}
+
+// Appends 6,000 records to "older" as the server did before histories, one of them a marked one.
+fn run_earlier_server() -> u8 {
+  records = List.filled_by(6_000, i => if i == 4_000 { "Quixotic-jumble" } else { record_for(i) })
+
+  // The store moves its rows from its log to a table file.
+  earlier.write_folder("older", records, () => { _ = tasks.sleep(5m) }) catch _ { return 1 }
+  0
+}
+
+test "a damaged older folder still opens, and a history that would reach the damage is refused" {
+  scenarios.run(
+    main,
+    settings: ["--listen", "127.0.0.1:8090", "TOKENS=registry:{token}"],
+    other_programs: _ => run_earlier_server(),
+    () => {
+      send_sigterm()
+      expect run_command("", program: "earlier").exit_code == 0
+      damage_on_disk("xotic-ju")
+      sim.allow_panics(1)  // The store gives up the read by stopping the task that it runs in.
+      expect restart_on("older").starts_with("EDITION 6000 ")
+
+      var caller = Notary.new()
+      caller.move_to("notary", 6_000)
+      caller.download("notary", 5_990, 10)
+      caller.trace_parcels("notary", 2_900, 100, [1])
+      expect_final_refusal("notary", "HISTORY 2900 3100 1\n", "down")
+    },
+  )
 }

@@ -1,4 +1,5 @@
 // The first start on a folder that an earlier server wrote, whose records aren't indexed by parcel.
+import tasks
 import server/rules
 import ./register { database }
 
@@ -10,11 +11,16 @@ pub fn index_older_records() {
 
   Log.line("indexing {count} older records by parcel")
   while unindexed_count() > 0 {
-    database.change(rules.no_caller(), (register, _) => register.index_more()) catch failure {
+    // A read that meets a damaged file stops its task, which would otherwise be main's.
+    tasks.isolated(() => index_some()) catch failure {
       Log.line("histories are down until a later start can index the older records: {failure}")
       return
     }
   }
+}
+
+fn index_some() {
+  database.change(rules.no_caller(), (register, _) => register.index_more())
 }
 
 fn unindexed_count() -> Int {
