@@ -52,6 +52,9 @@ pub fn SpanSet.add(edit self, span: Span) -> Bool {
   after = @spans.partition_point(other => other.start <= span.end)
   if first == after {
     if @is_full() { return false }
+
+    // Left to double, the list would outgrow the quota by half a MB, which an append may need.
+    if @spans.size == max_spans / 2 { @spans.reserve_exact(max_spans / 2) }
     @spans.insert(first, span)
   } else {
     @spans[first] = Span {
