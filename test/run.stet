@@ -3,6 +3,7 @@
 //
 // It's run in an empty folder, with the program's path in PROGRAM and a free port in PORT. The
 // registry's own address is at the port after that.
+import codec
 import exec
 import net
 import settings
@@ -15,8 +16,10 @@ const token: Literal = "a-token-for-this-script"
 const small_count = 210_000  // The register has this many small records, and then eight large ones.
 const length = small_count + 8
 
+// One small record in four has a parcel to itself, with the longest name. The rest share one.
 fn record_for(block: Int) -> Text {
-  if block < small_count { "deed {block}" } else { "{block % 10}".repeat(1 << 20) }
+  if block >= small_count { return "large ".pad_end(1 << 20, '0' + u8(block % 10)) }
+  if block % 4 == 1 { "{(block * 7_919 % small_count).zero_pad(64)} grant" } else { "deed {block}" }
 }
 
 fn server_command(port: net.Port, options: [Text]) -> exec.Command {
@@ -118,6 +121,15 @@ fn download(edit caller: Notary, edit connection: listener.Connection, first: In
   }
 }
 
+// This history has more blocks than the quota of spans, and they take no part of it.
+fn check_long_history(edit connection: listener.Connection) {
+  var caller = Notary.new()
+  move_to(edit caller, edit connection, length)
+  ask(edit caller, edit connection, "HISTORY 0 {length} large deed\n")
+  expected = List.filled_by(length, i => i).filter(it => it % 4 != 1 or it >= small_count)
+  if caller.arrivals != expected { panic("the history has the wrong blocks") }
+}
+
 // Confirms every other block, up to the quota of 100,000 spans.
 fn check_quota(edit connection: listener.Connection) {
   var caller = Notary.new()
@@ -137,6 +149,9 @@ fn check_quota(edit connection: listener.Connection) {
 
   ask(edit caller, edit connection, "CONFIRM BLOCKS 3 1\n{caller.edition_confirmation()}")
   download(edit caller, edit connection, small_count, 1)
+
+  // The quota is full again, and a history needs no room in it.
+  ask(edit caller, edit connection, "HISTORY {small_count} 8 large\n")
 }
 
 // Holds connections open until a server with little memory turns one away, and returns how many
@@ -207,7 +222,7 @@ fn check_taken_port(port: net.Port) {
 // Makes the server hold all that it may for one caller: a full quota of spans, a reply of the
 // largest records that isn't being read, and more requests behind that. Returns how many replies
 // are still to come.
-fn hoard(edit caller: Notary, edit connection: listener.Connection) -> Int {
+fn hoard(edit caller: Notary, edit connection: listener.Connection, wants_history: Bool) -> Int {
   move_to(edit caller, edit connection, length)
   for batch in 0..100 {
     confirmations = List.filled_by(1_000, i => "CONFIRM BLOCKS {2_000 * batch + 2 * i} 1\n")
@@ -215,7 +230,14 @@ fn hoard(edit caller: Notary, edit connection: listener.Connection) -> Int {
     if connection.read_exact(3_000) != "OK\n".repeat(1_000).bytes { panic("a span was refused") }
   }
 
-  requests = "FETCH {small_count} 8\n" + "CONFIRM BLOCKS 0 1\n".repeat(3_000)
+  others = List.filled_by(250, i => "{i}").join(" ")
+  request = if wants_history {
+    "HISTORY {small_count} 8 large {others}\n"
+  } else {
+    "FETCH {small_count} 8\n"
+  }
+
+  requests = request + "CONFIRM BLOCKS 0 1\n".repeat(3_000)
   connection.send(requests)
   connection.flush()
   requests.count("\n")
@@ -223,8 +245,13 @@ fn hoard(edit caller: Notary, edit connection: listener.Connection) -> Int {
 
 // Does the work while each of the server's free places is taken by a caller that hoards, and
 // returns how many there were. Each of those still gets all of its replies afterward. They all have
-// one address, unless `source` numbers the first of theirs.
-fn among_hoarders<E>(port: net.Port, source: Int? = none, work: fn() fails E) -> Int {
+// one address, unless `source` numbers the first of theirs. Every other one asks for a history.
+fn among_hoarders<E>(
+  port: net.Port,
+  source: Int? = none,
+  wants_history: Bool = true,
+  work: fn() fails E,
+) -> Int {
   socket = connect_from(source else 0, port)
   var connection = listener.wrap_outgoing(socket.id(), 60s)
   connection.send("LATEST\n")
@@ -234,8 +261,8 @@ fn among_hoarders<E>(port: net.Port, source: Int? = none, work: fn() fails E) ->
   }
 
   var caller = Notary.new()
-  awaited = hoard(edit caller, edit connection)
-  others = among_hoarders(port, source.map(it => it + 1), work)
+  awaited = hoard(edit caller, edit connection, wants_history)
+  others = among_hoarders(port, source.map(it => it + 1), not wants_history, work)
   receive_replies(edit caller, edit connection, awaited)
   others + 1
 }
@@ -274,8 +301,12 @@ fn append_every_shape(edit registry: listener.Connection) {
   for count in [8, 3_000, 9, 128, 8, 1_000, 3_000, 8] { append_largest(edit registry, count) }
 }
 
+// Each record has a new parcel, with the longest name.
 fn append_largest(edit registry: listener.Connection, count: Int) {
-  records = List.filled_by(count, _ => Random.bytes((8 << 20) / count))
+  records = List.filled_by(count, _ => {
+    concat([codec.hex(Random.bytes(32)), " ", Random.bytes((8 << 20) / count - 65)])
+  })
+
   append_records(edit registry, latest_length(edit registry), records)
 }
 
@@ -294,12 +325,12 @@ fn Downloads.size(self) -> Int { @received }
 fn Downloads.finish(edit self) { @has_one_ended = true }
 fn Downloads.is_finished(self) -> Bool { @has_one_ended }
 
-// Fetches the small records three times, which is far more than the sockets' buffers hold, and
+// Asks for the small records three times, which is far more than the sockets' buffers hold, and
 // reads them as fast as they come.
-fn download_unchecked(edit connection: listener.Connection) {
+fn download_unchecked(edit connection: listener.Connection, request: Str) {
   var caller = Notary.new()
   move_to(edit caller, edit connection, length)
-  connection.send("FETCH 0 {small_count}\n".repeat(3) + "CONFIRM BLOCKS 0 1\n")
+  connection.send(request.repeat(3) + "CONFIRM BLOCKS 0 1\n")
   var tail = List<u8>()
   while not tail.ends_with("END\nOK\n") {
     bytes = connection.read_some(1 << 20)
@@ -327,11 +358,11 @@ fn longest_wait(port: net.Port) -> Int {
   longest
 }
 
-fn check_newcomers_are_served(port: net.Port, download_count: Int) {
+fn check_newcomers_are_served(port: net.Port, download_count: Int, request: Str) {
   with Progress = Downloads {} {
     (_, longest) = tasks.all(
       () => tasks.each_index(download_count, _ => {
-        with_connection(port, connection => download_unchecked(edit connection))
+        with_connection(port, connection => download_unchecked(edit connection, request))
       }),
       () => longest_wait(port),
     )
@@ -363,6 +394,7 @@ fn check_registry_among_busy_notaries(port: net.Port) {
   loads: List<Text> = [
     "FETCH {small_count} 8\n",
     "FETCH 0 20000\n",
+    "HISTORY 0 20000 deed\n",
     "EXTEND {length}\nLATEST\n".repeat(1_000),
     List.filled_by(2_000, i => "CONFIRM BLOCKS {4_000 - 2 * i} 1\n").join(""),
   ]
@@ -412,6 +444,7 @@ fn main() {
     download(edit caller, edit connection, 0, length)
   })
 
+  with_connection(port, connection => check_long_history(edit connection))
   with_connection(port, connection => check_quota(edit connection))
   _ = tasks.map_index(40, i => with_connection(port, connection => {
     var other = Notary.new()
@@ -422,7 +455,11 @@ fn main() {
   }))
 
   // The wait depends on just when a caller arrives, so this tries more than one load.
-  for download_count in [1, 2] { check_newcomers_are_served(port, download_count) }
+  for download_count in [1, 2] {
+    check_newcomers_are_served(port, download_count, "FETCH 0 {small_count}\n")
+  }
+
+  check_newcomers_are_served(port, 1, "HISTORY 0 {small_count} deed\n")
 
   stop_server(server)
 
