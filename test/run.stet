@@ -22,12 +22,12 @@ fn record_for(block: Int) -> Text {
   if block % 4 == 1 { "{(block * 7_919 % small_count).zero_pad(64)} grant" } else { "deed {block}" }
 }
 
-fn server_command(port: net.Port, options: [Text]) -> exec.Command {
+pub fn server_command(port: net.Port, options: [Text]) -> exec.Command {
   program = Env.get("PROGRAM") else panic("PROGRAM isn't set")
   exec.any_program(program, ["--listen", "127.0.0.1:{port}"] + options)
 }
 
-fn start_server(port: net.Port, memory: Setting = "1G", options: [Text] = []) -> exec.Child {
+pub fn start_server(port: net.Port, memory: Setting = "1G", options: [Text] = []) -> exec.Child {
   command = server_command(port, options)
   variables = [
     exec.EnvVar { name: "TOKENS", value: "registry:{token}" },
@@ -45,17 +45,17 @@ fn start_server(port: net.Port, memory: Setting = "1G", options: [Text] = []) ->
 
 fn registry_option(port: net.Port) -> List<Text> { ["--listen-registry", "127.0.0.1:{port + 1}"] }
 
-fn stop_server(take server: exec.Child) {
+pub fn stop_server(take server: exec.Child) {
   if exec.stop(server, :term, 10s) is not :exited(0) { panic("the server didn't stop cleanly") }
 }
 
-fn with_connection<E>(port: net.Port, talk: fn(edit listener.Connection) fails E) {
+pub fn with_connection<E>(port: net.Port, talk: fn(edit listener.Connection) fails E) {
   socket = net.connect("127.0.0.1", port)
   var connection = listener.wrap_outgoing(socket.id(), 60s)
   talk(edit connection)
 }
 
-fn with_registry<E>(port: net.Port, talk: fn(edit listener.Connection) fails E) {
+pub fn with_registry<E>(port: net.Port, talk: fn(edit listener.Connection) fails E) {
   with_connection(port, connection => {
     connection.send("AUTH {token}\n")
     expect_line(edit connection, "OK")
@@ -102,12 +102,12 @@ fn receive_replies(edit caller: Notary, edit connection: listener.Connection, co
   while caller.reply_count < expected { caller.receive(connection.read_some(1 << 20)) }
 }
 
-fn ask(edit caller: Notary, edit connection: listener.Connection, requests: Str) {
+pub fn ask(edit caller: Notary, edit connection: listener.Connection, requests: Str) {
   connection.send(requests)
   receive_replies(edit caller, edit connection, requests.count("\n"))
 }
 
-fn move_to(edit caller: Notary, edit connection: listener.Connection, edition: Int) {
+pub fn move_to(edit caller: Notary, edit connection: listener.Connection, edition: Int) {
   ask(edit caller, edit connection, "EXTEND {edition}\n")
   ask(edit caller, edit connection, caller.edition_confirmation())
 }
@@ -297,7 +297,7 @@ fn check_room_on_own_address(port: net.Port, memory: Setting) -> (Int, Int) {
 }
 
 // These add up to enough that the store writes and merges its files meanwhile.
-fn append_every_shape(edit registry: listener.Connection) {
+pub fn append_every_shape(edit registry: listener.Connection) {
   for count in [8, 3_000, 9, 128, 8, 1_000, 3_000, 8] { append_largest(edit registry, count) }
 }
 
