@@ -54,6 +54,8 @@ pub Register is saved_state.Stored {
     if not tx.skips_proof {
       proved require if before.is_sound() { after.is_sound() }
       proved require after.follows(before)
+      proved require if before.has_right_entries() { after.has_right_entries() }
+      proved require if before.indexed == before.length { after.indexed == after.length }
     }
   }
 }
@@ -213,6 +215,10 @@ pub fn Register.append(edit self, records: [List<u8>]) -> Edition {
   claim @length == old @length + records.size
   claim every i, record in records { @records.row(old @length + i) == some(record) }
   claim if (old self).has_right_tree() { @has_right_tree() }
+
+  // They're indexed in the same change, unless older records are still to be.
+  claim if (old self).has_right_entries() { @has_right_entries() }
+  claim if old @indexed == old @length { @indexed == @length }
 
   // The new length is published, with the root of its peaks.
   claim result.length == @length and @roots.row(@length) == some(result.root)
