@@ -69,7 +69,7 @@ pub fn Register.index_more(edit self) {
 // ## Finding blocks
 
 // The blocks that a search found, which are all that there are before `end`.
-pub data Found { blocks: List<Length>, end: Length }
+pub data Found { blocks: List<Block>, end: Length }
 
 pub spec fn Register.is_on_any(self, parcels: [Parcel], block: Length) -> Bool {
   any name in parcels { parcel.is_parcel_of(name, @stored_record(block)) }
@@ -79,12 +79,12 @@ pub spec fn Register.is_on_any(self, parcels: [Parcel], block: Length) -> Bool {
 // no other.
 pub spec fn Register.is_history(
   self,
-  blocks: [Length],
+  blocks: [Block],
   parcels: [Parcel],
   start: Int,
   end: Int,
 ) -> Bool {
-  (every i in 1..blocks.size { blocks[i - 1] < blocks[i] }) and every block: Length {
+  (every i in 1..blocks.size { blocks[i - 1] < blocks[i] }) and every block: Block {
     blocks.has(block) == (start <= block < end and @is_on_any(parcels, block))
   }
 }
@@ -108,7 +108,7 @@ pub fn Register.find_blocks(self, parcels: [Parcel], range: Span, limit: Size) -
     upcoming.push(@first_block_on(name, range))
   }
 
-  var blocks = List<Length>()
+  var blocks = List<Block>()
   spec var searched = range.start
   loop {
     invariant range.start <= searched <= range.end and blocks.size <= limit

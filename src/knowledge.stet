@@ -4,9 +4,9 @@
 // node above that block, and checking an edition does the same for each node that the edition's end
 // cuts through. So a few spans say which nodes are "opened", and the caller holds their children.
 import ./spans { Span, SpanSet }
-import ./tree { Length, Node }
+import ./tree { Block, Length, Node }
 
-part resuming
+part resuming, scattering
 
 pub type Knowledge {
   pub readonly edition: Length = 0,    // the newest that the caller has confirmed
@@ -42,8 +42,8 @@ pub fn blocks_before(block: Length, reply: Span) -> Span {
 }
 
 // In a history, the last block so far stands for them all. They go up, so a node that's above both
-// an earlier one and the next is above the last too.
-pub fn just(last: Length?) -> Span {
+// an earlier one and the next is above the last too. scattering.stet proves that this is enough.
+pub fn just(last: Block?) -> Span {
   block = last else return no_blocks
   Span { start: block, end: block + 1 }
 }

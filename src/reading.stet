@@ -8,7 +8,7 @@ import ./parcel { Parcel }
 import ./protocol { Refusal }
 import ./register { database, Edition, Found, Register }
 import ./spans { Span }
-import ./tree { Length, Node }
+import ./tree { Block, Length, Node }
 
 part history
 

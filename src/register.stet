@@ -4,7 +4,7 @@ import server/store
 import ./checksum { Checksum }
 import ./parcel { Parcel }
 import ./spans { Span }
-import ./tree { Length, Node }
+import ./tree { Block, Length, Node }
 
 part indexing
 

@@ -16,6 +16,9 @@ pub const top_level = 48
 pub const max_length = (1 << top_level) - 1
 pub type Length = Int where 0 <= it <= max_length
 
+// A block's number.
+pub type Block = Int where 0 <= it < max_length
+
 type Level = Int where 0 <= it <= top_level
 
 pub data Node { level: Level, index: Length } where index < 1 << (top_level - level)
