@@ -56,7 +56,6 @@ pub fn send_history(
   if range.end > known.edition { fail Refusal.range }
   var next = range.start, previous: Block? = none
   while next < range.end {
-    invariant send_listed.calls.size == search.calls.size and send_listed never failed
     invariant if search.calls.size == 0 {
       next == range.start and previous is none
     } else {

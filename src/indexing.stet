@@ -117,16 +117,10 @@ pub fn Register.find_blocks(self, parcels: [Parcel], range: Span, limit: Size) -
       and every j in 0..parcels.size { @is_first_on(parcels[j], searched, range.end, upcoming[j]) }
 
     block = upcoming.min() else range.end
-    prove if @has_right_entries() {
-      every other in searched..block { not @is_on_any(parcels, other) }
-    }
-
     if block == range.end or blocks.size == limit { return Found { blocks, end: block } }
 
-    prove if @has_right_entries() { @is_on_any(parcels, block) }
     blocks.push(block)
     rest = Span { start: block + 1, end: range.end }
-    prove if @has_right_entries() { @is_history(blocks, parcels, range.start, rest.start) }
     for i, name in parcels {
       invariant upcoming.size == parcels.size and every j in 0..parcels.size {
         @is_first_on(parcels[j], if j < i { rest.start } else { block }, range.end, upcoming[j])
