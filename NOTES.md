@@ -16,6 +16,9 @@
 - **What if the first start on an older folder can't read or save it all?** A damaged file or a full
   disk didn't stop the server before, so it logs that and listens. A history that goes beyond the
   records that were indexed gets `down`, until a later start has indexed the rest.
+- **Should 256 MiB have fewer places?** With tens of millions of records and every notary holding all
+  that it can, the largest append there sometimes runs out of memory and has to be sent again, which
+  falls short of rule 7. It did before histories too. The places were kept, as the ticket asked.
 
 ## Rules that must always hold
 

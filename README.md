@@ -2,7 +2,8 @@
 
 A TCP server that sends any range of a growing register with just the checksum tree nodes that the
 caller still needs to verify it. It also shows that a newer edition extends an older one, so an
-interrupted download can go on in the newer one. The checksums catch accidents, and not forgery.
+interrupted download can go on in the newer one, and it sends a parcel's whole history on request.
+The checksums catch accidents, and not forgery.
 
 ## Running it
 
@@ -54,6 +55,24 @@ It comes back later, says what it has verified, and moves on to edition 5. After
     dogwood
     END
 
+The registry records three deeds, and a notary who has checked edition 8 asks for all that's on the
+parcel 12/3:
+
+    $ ask 'AUTH choose-a-long-secret\nAPPEND 5 3\n10\n12/3 grant\n9\n7/1 grant\n13\n12/3 mortgage\n'
+    OK
+    EDITION 8 2fc80d309f8994f2
+    $ ask 'CONFIRM EDITION 8 2fc80d309f8994f2\nHISTORY 0 8 12/3\n'
+    OK
+    NODE 0 4 f72c0f0f48c6af92
+    NODE 1 3 4cf908d947d847f7
+    NODE 2 0 cdef9c2df4e93120
+    BLOCK 5 10
+    12/3 grant
+    NODE 0 6 84062611db60ce37
+    BLOCK 7 13
+    12/3 mortgage
+    END
+
 **The registry's own address.** With one address, notaries can take every place, and the registry
 then gets `busy`. `--listen-registry HOST:PORT` adds a second address, which you keep private. It has
 2 places that no notary can take, and the public address has 2 fewer. It answers every request, on
@@ -70,11 +89,19 @@ sent the costliest confirmations.
 machine's. It takes as many callers as leave room for the largest append: 8 with 256 MiB, and one
 more for each further 8 MiB, so 104 with 1 GiB. With `--listen-registry`, that leaves 6 and 102 for
 the public address. With under 256 MiB it still takes up to 8 in all, and a large append may not fit.
-A request that runs out of memory can end its connection with no reply.
+A request that runs out of memory can end its connection with no reply. 256 MiB is tight for tens of
+millions of records: with every notary holding all that it could, up to one in a hundred of the
+largest appends ended that way, and had to be sent again.
 
 **Data.** A folder with no data starts an empty register, so set `DATA_THERE=1` after the first run,
 and the server will refuse that. Keep backups, since a damaged file stops the server from starting,
 or stops the reads that meet it and in the end all appends.
+
+**A folder from before histories.** The first start indexes its records by parcel before it listens,
+and if it's killed, the next goes on from there. The earlier server refuses the folder after that,
+so take a backup first. If a damaged file or a full disk stops the indexing, the server logs that
+and listens anyway. A history that goes beyond what was indexed then gets `down`, until you have
+mended the cause and restarted.
 
 **Data that's behind.** After a restore, or with a log that was cut short, the server can't tell
 that it has lost editions. It would publish those lengths again with other roots, and notaries would
@@ -127,6 +154,7 @@ without waiting, and are answered in order, but keep reading while you send.
 | `EXTEND length` | `NODE level index checksum` for each node that leads from your edition to that one, and then its `EDITION` line |
 | `CONFIRM EDITION length root` | `OK`. Send it once you have checked that edition, which then becomes yours |
 | `FETCH first count` | For each block, its `NODE` lines, `BLOCK number size`, that many bytes and a newline. Then `END` |
+| `HISTORY first count parcel [parcel ...]` | The same, for just the blocks of that range that are on those parcels, lowest first |
 | `CONFIRM BLOCKS first count` | `OK`. Send it once you have checked those blocks |
 | `AUTH token` | `OK`. The token is the rest of the line, so it may have spaces inside, and up to 1,019 bytes |
 | `APPEND length count`, and for each record a line with its size, its bytes and a newline | The new `EDITION` line, once it's on disk. `length` has to be the latest, so a retry can't append twice |
@@ -149,7 +177,7 @@ a browser send those.
 
 | Word | Why |
 |-|-|
-| `syntax` | It isn't a request, a count is 0, a number is over 2^48 − 1, or the line is over 1,024 bytes |
+| `syntax` | It isn't a request, a count is 0, a number is over 2^48 − 1, a name couldn't be a parcel, or the line is over 1,024 bytes |
 | `denied` | The token is wrong, an append came without one, or the registry has to use its own address |
 | `large` | An append has over 3,000 records or 8 MiB, or a record has over 1 MiB |
 | `busy` | The server has no room for another caller, or your public IP address has tried too many short tokens |
@@ -161,6 +189,38 @@ a browser send those.
 | `range` | The blocks aren't all in your edition |
 | `scattered` | The connection already has 100,000 separate runs of blocks and earlier editions |
 
+## Histories
+
+A record's first word is its bytes before the first space, tab, carriage return or newline, or all
+of them if it has none. If that's 1 to 64 bytes, each from `!` to `~` in ASCII, it's the record's
+*parcel*. Any other record has none, and is still accepted. Names match byte for byte. A record has
+only one parcel, so **a deed on several parcels needs an entry for each.**
+
+**The checksums verify each block that's sent, but not that a history is complete.** For that you
+have the server's word, which it gives with `END`. A reply that ends any other way may lack blocks.
+
+Each block comes after just the nodes that it needs, given what you have confirmed and the blocks
+before it in the reply. It's sent even if you have confirmed it. A history may be of any length, and
+confirms nothing, so it takes none of your quota. If you confirm its blocks, confirm only those that
+you got, and not the range. To resume a history, or to ask what's new, raise `first`.
+
+The server keeps an index on disk, so the work follows the number of blocks sent and parcels named.
+This is what that costs, measured on one machine with a million records of 200 bytes:
+
+| | Before histories | Six records to a parcel | Each with a new name of 64 bytes |
+|-|-|-|-|
+| Records appended a second | 180,000 | 106,000 | 99,000 |
+| Disk space, apart from the store's reserve | 257 MB | 265 to 290 MB | 328 MB |
+| Most memory while appending, with 1 GiB | 87 MB | 135 MB | 150 MB |
+| The first start on an older folder | | 4 to 6 s | 5 to 8 s |
+
+The extra memory is the store's caches, which were already allowed for. With ten million records and
+256 MiB, the first start took 81 s. An append of over about 2,500 records now makes the store log
+how many rows it edited, which needs no action.
+
+Ten entries among the million took 0.3 ms, and ten one-block fetches 0.5 ms. A history of them all
+took 9 s, or 11 to 17 s across 365 parcels, where `FETCH` took 3 s.
+
 ## What's proved
 
 The proofs assume that the store's tables and the other libraries work as documented. They don't
@@ -170,6 +230,8 @@ rule out a panic, which would end that connection.
 
 - A block's nodes lead from it to a node that the caller has verified, given that it has checked the
   blocks before it in the same reply.
+- In a history, the same holds given just the blocks that it sent, and no node is chosen that the
+  caller could compute from those (src/scattering.stet).
 - An edition's nodes let the caller compute each of its peaks, they cover only newer blocks, and none
   comes twice.
 - No node is chosen that the caller holds or can compute from those it holds.
@@ -188,24 +250,32 @@ program can make:
 - No root, node or record is changed or removed, and a length that was passed over never gets a root.
 - An append only succeeds if the records that were read became the next blocks, in order, after the
   length that it named. It's one change, and it only succeeds once the store has saved that.
+- The index has each block that it covers under its parcel, by the rule above, and has nothing else.
+  That holds from an older folder too. Once it covers the whole register, it does after every change.
+  Indexing older records changes nothing else (src/indexing.stet and src/parcel.stet).
 
 Nothing checks the whole tree as the server runs. So this says nothing of a data folder that's
 damaged, or that another program wrote.
 
-**The replies** (src/reading.stet and src/checking.stet):
+**The replies** (src/reading.stet, src/history.stet and src/checking.stet):
 
 - Unless a read fails, a range is refused just when it goes beyond the caller's edition. Otherwise
   what's sent is each block once, in order, after just its chosen nodes with their stored checksums,
   wherever the batches end. `END` comes only after the last block.
+- A history is made of searches that cover its range from end to end. Each finds just the blocks
+  that are on the named parcels, in order, and what's sent is each of those once, after just its
+  chosen nodes with their stored checksums. `END` comes only after the last, and never after a failed
+  read or for a range that the index doesn't cover. A range beyond the caller's edition is refused.
+  That any other history gets its whole reply is only tested.
 - Combining a stored block with those checksums gives the stored checksum of a node that the caller
   has verified. So an undamaged block checks out.
 - The reply that's made for `EXTEND` is just the chosen nodes with their stored checksums, and then
   that length's root. It's refused only for a length that's unpublished or older, or a failed read.
 
-**Appending** (src/main.stet, src/talk.stet and src/publishing.stet): only an append asks the store
-for a change, and only after the library has accepted a token on the same connection. A connection
-that's marked as the public address's never has a token checked, and never appends. Which connections
-get that mark is only tested.
+**Appending** (src/main.stet, src/talk.stet and src/publishing.stet): apart from the indexing of
+older records, only an append asks the store for a change, and only after the library has accepted a
+token on the same connection. A connection that's marked as the public address's never has a token
+checked, and never appends. Which connections get that mark is only tested.
 
 **Starting** (src/main.stet and src/published.stet): no port is opened until each edition that the
 server was told of has been found in the saved register, with that root. Unless a read fails, a
@@ -213,15 +283,19 @@ register that has them all passes that check. As above, this says nothing of a d
 
 ## What's checked as it runs
 
-The store refuses any change that shrinks the register, alters or removes a root, node or record, or
-gives a root to any length but the one that it grows to.
+The store refuses any change that shrinks the register, alters or removes a root, node or record,
+removes an entry from the index, or gives a root to any length but the one that it grows to.
 
 ## What's only tested
 
 - Parsing, how each line is spelled, and that each request reaches the right function above with its
   own connection's confirmations. So are the replies to `LATEST`, `ROOT` and `CONFIRM`, and the other
-  refusals. A strict caller that shares no code with the server checks generated downloads, with
-  appends, interruptions and several batches, and complains of any node too many or too few.
+  refusals. A strict caller that shares no code with the server checks generated downloads and
+  histories, with appends, interruptions and several batches, and complains of any node too many or
+  too few.
+- That the first start indexes all of an older folder, through kills and a bad disk, and that the
+  server still serves a damaged one. With a million records, on the built program, so is the speed of
+  a short history (test/million.stet).
 - Reading `--published`, and a refused start's exit status, its message and that it leaves the register
   as it was, on generated backups and restores.
 - That a wrong token is refused, and that a token never reaches a reply, the log or the disk.
@@ -233,8 +307,7 @@ gives a root to any length but the one that it grows to.
 - That the registry can publish on its own address while notaries hold every place, with all the
   memory that they can or with the core kept busy, also on the built program.
 
-With a million records of 200 bytes, it appended about 55,000 a second and sent about 120,000 a
-second, in about 100 MB of memory. The register is on disk, and the server uses one core.
+The register is on disk, and the server uses one core. Its measured speed is under Histories, above.
 
 ## The source
 
@@ -243,8 +316,10 @@ second, in about 100 MB of memory. The register is on disk, and the server uses 
 | tree, checksum | The tree's shape, and its checksums |
 | spans, knowledge | What a caller has verified, and which nodes it needs |
 | register | The stored tables, and appending |
+| parcel, indexing | A record's parcel, and which blocks are on each |
+| upgrading | Indexing an older folder at startup |
 | protocol | Requests and replies on the wire |
-| reading, publishing | The notaries' requests, and the registry's |
+| reading, history, publishing | The notaries' requests, and the registry's |
 | published | The edition that the data must have at startup |
-| resuming, checking | Only proofs, about a caller that resumes, and one that checks a block |
+| resuming, checking, scattering | Only proofs, about a caller that resumes, one that checks a block, and one that gets a history |
 | talk, main | One connection's loop, and starting up |
