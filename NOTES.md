@@ -8,23 +8,20 @@
 - **How long is a caller remembered?** For one connection. A caller that comes back says again what
   it has verified, so the server never leaves out a node that the caller has lost meanwhile.
 - **Is a node that was sent, but not confirmed, sent again?** Not within one reply, where each block
-  builds on the blocks before it. A later reply does send it again, since it may have arrived
-  damaged.
+  builds on the blocks that were sent before it. A later reply does send it again, since it may have
+  arrived damaged.
 - **How do records relate to blocks?** Each record is one block, of any size up to a limit.
 - **When is a length published?** At the end of each append, which may hold many records. The
   lengths in the middle of an append are not editions.
 - **What if the first start on an older folder can't read or save it all?** A damaged file or a full
   disk didn't stop the server before, so it logs that and listens. A history that goes beyond the
   records that were indexed gets `down`, until a later start has indexed the rest.
-- **Should 256 MiB have fewer places?** With tens of millions of records and every notary holding all
-  that it can, the largest append there sometimes runs out of memory and has to be sent again, which
-  falls short of rule 7. It did before histories too. The places were kept, as the ticket asked.
 
 ## Rules that must always hold
 
 1. I can check each block of a range or a history as soon as it and its nodes have arrived.
 2. I am never sent a node that I have confirmed, or can compute from those that I have confirmed and
-   the blocks before it in the same reply.
+   the blocks that were sent before it in the same reply. A skipped block isn't one of those.
 3. An edition's root never changes, and nor does any record in it.
 4. I can check that a newer edition extends mine, and what I verified under mine still counts.
 5. An append is published whole or not at all, and one that was acknowledged is never lost.
@@ -34,6 +31,9 @@
 8. A server that's told of an edition never serves or appends to a register that lacks it.
 9. A history that ends in `END` has every block of my parcels in that range, once and in order, and
    no other, whenever they were appended.
+10. In a fetch's reply that ends in `END`, each block of my range is either sent or named as skipped,
+    once and in order. It's skipped just when it's over my limit.
+11. With 256 MiB or more, the registry's largest append fits, whatever the notaries hold.
 
 ## Other rules
 
@@ -47,7 +47,7 @@
 - After `ERR down` or no reply, an append may or may not have been published. Send it again: `stale`
   means that it, or someone else's, got there first, and fetching those blocks shows which.
 - Downloads and histories take turns, and a new caller joins them at once, so none waits for
-  another's to end.
+  another's to end. That includes a fetch that skips every block.
 - A form feed doesn't end a record's first word, so a `HISTORY` line that has one gets `syntax`,
   though other requests take it for a space.
 - A connection is closed after a minute of silence, or if a request takes over two minutes to arrive.
