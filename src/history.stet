@@ -136,6 +136,8 @@ fn send_listed(
   }
 }
 
+data Batch { bytes: List<u8> = [], end: Length }
+
 fn next_listed_batch(known: Knowledge, previous: Block?, blocks: [Block], start: Length) -> Batch {
   require start < blocks.size <= blocks_per_search and blocks.all(block => block < known.edition)
 

@@ -27,8 +27,9 @@ pub fn Knowledge.new() -> Knowledge {
 // This meets no node, where any other empty span would be a cut.
 const no_blocks = Span { start: 0, end: 0 }
 
-// A block may rely on those before it in the same reply, which the functions below call `earlier`.
-pub fn blocks_before(block: Length, reply: Span) -> Span {
+// A block may rely on those sent before it in the same reply, which the functions below call
+// `earlier`. These are the ones in a reply that skips nothing.
+spec fn blocks_before(block: Length, reply: Span) -> Span {
   require reply.start <= block
 
   // It stands for each block of the reply before this one, and for no other.
@@ -41,8 +42,8 @@ pub fn blocks_before(block: Length, reply: Span) -> Span {
   if block == reply.start { no_blocks } else { Span { start: reply.start, end: block } }
 }
 
-// In a history, the last block so far stands for them all. They go up, so a node that's above both
-// an earlier one and the next is above the last too. scattering.stet proves that this is enough.
+// In any reply, the last block sent stands for them all. They go up, so a node that's above both an
+// earlier one and the next is above the last too. scattering.stet proves that this is enough.
 pub fn just(last: Block?) -> Span {
   block = last else return no_blocks
   Span { start: block, end: block + 1 }

@@ -1093,6 +1093,72 @@ test "a history can name as many parcels as fit in a line" {
   })
 }
 
+// ## Skipping large records
+
+const plan = "7/1 {"x".repeat(1_048_572)}"
+const edition_13 = "EDITION 13 67bbda898072d914\n"
+
+// Runs a server that has published edition 13, which the connection "notary" has confirmed.
+fn with_plan(scenario: fn()) {
+  with_server(() => {
+    sign_in("registry")
+    expect append_records(0, deeds[..6]) == edition_6
+    expect append_records(6, deeds[6..]) == edition_10
+    expect append_records(10, ["7/1 sale", plan, ""]) == edition_13
+    expect send("notary", "CONFIRM {edition_13}") == "OK\n"
+    scenario()
+  })
+}
+
+const upper_node = "NODE 1 4 272524725395ad23\n"
+const block_10 = "BLOCK 10 8\n7/1 sale\n"
+const block_11 = "BLOCK 11 1048576\n{plan}\n"
+const block_12 = "BLOCK 12 0\n\n"
+const skipped_plan = "SKIPPED 11 1048576\n"
+
+test "a block is skipped just when it's over the limit of that same request" {
+  with_plan(() => {
+    beginning = "NODE 0 11 908422cfb6e2d3d4\n{upper_node}{block_10}"
+    for limit in ["1000", "1048575"] {
+      expect send("notary", "FETCH 10 3 {limit}\n") == "{beginning}{skipped_plan}{block_12}END\n"
+    }
+
+    for limit in ["", " 1048576", " 281474976710655"] {
+      expect send("notary", "FETCH 10 3{limit}\n") == "{beginning}{block_11}{block_12}END\n"
+    }
+  })
+}
+
+test "a reply ends in END, even if its last block or every block is skipped" {
+  with_plan(() => {
+    expect send("notary", "FETCH 2 2 9\n")
+      == "NODE 0 3 8ac9264065177c59\nNODE 1 0 4952c9c9de49564e\nNODE 2 1 dd92dea55119fc79\n"
+        + "BLOCK 2 9\n7/1 grant\nSKIPPED 3 13\nEND\n"
+    expect send("notary", "FETCH 2 2 8\n") == "SKIPPED 2 9\nSKIPPED 3 13\nEND\n"
+  })
+}
+
+test "a skipped block can be fetched later, and a history skips nothing" {
+  with_plan(() => {
+    expect send("notary", "FETCH 10 3 0\n") == "SKIPPED 10 8\n{skipped_plan}{block_12}END\n"
+    expect send("notary", "FETCH 11 1\n")
+      == "NODE 0 10 14bb7e3eb2b10f72\n{upper_node}{block_11}END\n"
+
+    expect send("notary", "CONFIRM BLOCKS 10 1\n") == "OK\n"
+    expect send("notary", "FETCH 10 2 7\n") == "SKIPPED 10 8\n{skipped_plan}END\n"
+    expect send("notary", "HISTORY 10 3 7/1\n") == "{block_10}{block_11}END\n"
+  })
+}
+
+test "a range keeps its rules with a limit, and a malformed limit is refused" {
+  with_plan(() => {
+    expect send("notary", "FETCH 12 2 1000\n") == "ERR range\n"
+    for i, request in ["0 1 -1", "0 1 1k", "0 1 281474976710656", "0 1 5 5", "0 0 5"] {
+      expect_final_refusal("stranger-{i}", "FETCH {request}\n", "syntax")
+    }
+  })
+}
+
 // ## A folder from before histories
 
 // The last server without histories wrote this, by appending the first six deeds. The files that

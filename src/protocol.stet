@@ -15,12 +15,15 @@ const max_append_records = 3_000  // Each is about four rows, and other changes 
 
 pub type RecordCount = Int where 1 <= it <= max_append_records
 
+// A fetch skips each record that has more bytes than this.
+pub type Limit = Length?
+
 pub type Request =
   | latest
   | root(Length)
   | extend(Length)
   | confirm_edition(Edition)
-  | fetch(Span)
+  | fetch(blocks: Span, limit: Limit)
   | history(Span, List<Parcel>)
   | confirm_blocks(Span)
   | auth(token: Text)
@@ -50,7 +53,8 @@ pub fn parse_request(line: [u8]) -> Request {
     ["ROOT", length] => :root(parse_length(length))
     ["EXTEND", length] => :extend(parse_length(length))
     ["CONFIRM", "EDITION", length, root] => :confirm_edition(parse_edition(length, root))
-    ["FETCH", first, count] => :fetch(parse_blocks(first, count))
+    ["FETCH", first, count] => :fetch(parse_blocks(first, count), none)
+    ["FETCH", first, count, limit] => :fetch(parse_blocks(first, count), parse_length(limit))
     // `words` splits at a form feed too, which would make two names of one that's mistyped.
     ["HISTORY", first, count, _, ..] if not text.has('\x0c') => {
       :history(parse_blocks(first, count), parse_parcels(words[3..]))
@@ -110,6 +114,8 @@ pub fn edition_line(edition: Edition) -> Text {
 pub fn node_line(node: Node, sum: Checksum) -> Text {
   "NODE {node.level} {node.index} {sum.hex(16)}\n"
 }
+
+pub fn skipped_line(block: Length, size: Size) -> Text { "SKIPPED {block} {size}\n" }
 
 pub spec fn framed_block(block: Length, record: [u8]) -> [u8] {
   "BLOCK {block} {record.size}\n".bytes + record + ['\n']

@@ -3,7 +3,8 @@ expect parse_request("ROOT 281474976710655") == :root(tree.max_length)
 expect parse_request("CONFIRM EDITION 3 ff000000000000AB")
   == :confirm_edition(Edition { length: 3, root: 0xff00_0000_0000_00ab })
 
-expect parse_request("FETCH 7 2") == :fetch(Span { start: 7, end: 9 })
+expect parse_request("FETCH 7 2") == :fetch(Span { start: 7, end: 9 }, none)
+expect parse_request("FETCH 7 2 0") == :fetch(Span { start: 7, end: 9 }, 0)
 expect parse_request("HISTORY 7 2 b\ta b") == :history(Span { start: 7, end: 9 }, ["b", "a"])
 expect parse_request(" AUTH  two  words ") == :auth("two  words")
 expect parse_request("APPEND 7 3000") == :append(7, 3_000)

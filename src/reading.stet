@@ -5,7 +5,7 @@ import server/saved_state
 import server/store
 import ./knowledge { Knowledge }
 import ./parcel { Parcel }
-import ./protocol { Refusal }
+import ./protocol { Limit, Refusal }
 import ./register { database, Edition, Found, Register }
 import ./spans { Span }
 import ./tree { Block, Length, Node }
@@ -66,21 +66,28 @@ pub fn confirm_edition(edit known: Knowledge, edition: Edition) {
 
 // ## Blocks
 
-// Sends each block after the nodes that it needs.
-pub fn send_blocks(edit connection: listener.Connection, known: Knowledge, blocks: Span) {
+// Sends each block after the nodes that it needs, or names it as skipped if it's over the limit.
+pub fn send_blocks(
+  edit connection: listener.Connection,
+  known: Knowledge,
+  blocks: Span,
+  limit: Limit,
+) {
   require blocks.start < blocks.end
 
   claim (fails Refusal) == (blocks.end > known.edition)
 
-  // The batches are read for this caller and this range, and each begins where the last one ended.
-  claim before next_batch(reader, range, start) {
+  // The batches are read for this caller and this request. Each begins where the last one ended,
+  // and builds on the last block that was sent.
+  claim before next_batch(reader, asked, previous, rest) {
     identical(reader, known)
-      and range == blocks
+      and asked == limit
+      and rest.end == blocks.end
       and send_count() == next_batch.calls.size
       and if send_count() == 0 {
-        start == blocks.start
+        rest.start == blocks.start and previous is none
       } else {
-        last next_batch returned batch and start == batch.end
+        last next_batch returned batch and rest.start == batch.end and previous == batch.last_sent
       }
   }
 
@@ -97,10 +104,11 @@ pub fn send_blocks(edit connection: listener.Connection, known: Knowledge, block
   claim if succeeds { send_count() == next_batch.calls.size + 1 }
 
   if blocks.end > known.edition { fail Refusal.range }
-  var next = blocks.start
+  var next = blocks.start, previous: Block? = none
   while next < blocks.end {
-    batch = next_batch(known, blocks, next)
+    batch = next_batch(known, limit, previous, Span { start: next, end: blocks.end })
     connection.send(batch.bytes)
+    previous = batch.last_sent
     next = batch.end
   }
 
@@ -109,57 +117,106 @@ pub fn send_blocks(edit connection: listener.Connection, known: Knowledge, block
 
 spec fn send_count() -> Int { listener.Connection.send.calls.size }
 
-fn next_batch(known: Knowledge, blocks: Span, start: Length) -> Batch {
-  require blocks.start <= start < blocks.end <= known.edition
+// `previous` is the last block that the reply has sent, and `rest` is what's left of its range.
+fn next_batch(known: Knowledge, limit: Limit, previous: Block?, rest: Span) -> RangeBatch {
+  require rest.start < rest.end <= known.edition
 
   claim if succeeds {
-    start < result.end <= blocks.end
+    rest.start < result.end <= rest.end
       and any saved_state.Database<Register>.state(_) returned register {
-        result.bytes == reply_part(register, known, blocks, start, result.end)
+        result.bytes == reply_part(register, known, limit, previous, rest.start, result.end)
+          and result.last_sent == last_sent(register, limit, previous, rest.start, result.end)
       }
   }
 
-  store.read_state(database.state(), register => read_batch(register, known, blocks, start))
+  store.read_state(database.state(), register => read_batch(register, known, limit, previous, rest))
 }
 
-data Batch { bytes: List<u8> = [], end: Length }
+// `last_sent` is from an earlier batch if this one skipped all of its blocks.
+data RangeBatch { bytes: List<u8> = [], end: Length, last_sent: Block? }
 
-// What the reply for `blocks` has for those between two positions: each one's chosen nodes, and
-// then its record. Where a batch ends makes no difference to it.
+// README.md's rule, which the claims about a fetch go by.
+spec fn is_skipped(register: Register, limit: Limit, block: Length) -> Bool {
+  limit is some(most) and register.stored_record(block).size > most
+}
+
+// The last block between two positions that isn't skipped, or else `previous`.
+spec fn last_sent(
+  register: Register,
+  limit: Limit,
+  previous: Block?,
+  start: Length,
+  end: Length,
+) -> Block? {
+  decreases end
+
+  if end <= start { return previous }
+  if not is_skipped(register, limit, end - 1) { return end - 1 }
+  last_sent(register, limit, previous, start, end - 1)
+}
+
+// What the reply has for the blocks between two positions: one line for each that's skipped, and
+// for any other its chosen nodes and then its record.
 spec fn reply_part(
   register: Register,
   known: Knowledge,
-  blocks: Span,
+  limit: Limit,
+  previous: Block?,
   start: Length,
   end: Length,
 ) -> [u8] {
-  require blocks.start <= start <= end <= known.edition
+  require start <= end <= known.edition
   decreases end
 
   if start == end { return [] }
   block = end - 1
-  reply_part(register, known, blocks, start, block)
-    + node_lines(register, known.nodes_for_block(block, knowledge.blocks_before(block, blocks)))
-    + protocol.framed_block(block, register.stored_record(block))
+  record = register.stored_record(block)
+  so_far = reply_part(register, known, limit, previous, start, block)
+  if is_skipped(register, limit, block) {
+    return so_far + protocol.skipped_line(block, record.size).bytes
+  }
+
+  earlier = knowledge.just(last_sent(register, limit, previous, start, block))
+  so_far
+    + node_lines(register, known.nodes_for_block(block, earlier))
+    + protocol.framed_block(block, record)
 }
 
-// Returns the part of the reply for `blocks` that begins with the block `start`.
-fn read_batch(register: Register, known: Knowledge, blocks: Span, start: Length) -> Batch {
-  require blocks.start <= start < blocks.end <= known.edition
+// Returns the part of the reply for the first blocks of `rest`.
+fn read_batch(
+  register: Register,
+  known: Knowledge,
+  limit: Limit,
+  previous: Block?,
+  rest: Span,
+) -> RangeBatch {
+  require rest.start < rest.end <= known.edition
 
-  claim start < result.end <= blocks.end
-  claim result.bytes == reply_part(register, known, blocks, start, result.end)
+  claim rest.start < result.end <= rest.end
+  claim result.bytes == reply_part(register, known, limit, previous, rest.start, result.end)
+  claim result.last_sent == last_sent(register, limit, previous, rest.start, result.end)
 
-  var batch = Batch { end: start }
-  while batch.end < blocks.end and batch.bytes.size < batch_size {
+  // A record is read even if it's skipped, so it counts toward the batch. Otherwise one turn could
+  // read gigabytes.
+  var batch = RangeBatch { end: rest.start, last_sent: previous }, skipped_size = 0
+  while batch.end < rest.end and batch.bytes.size + skipped_size < batch_size {
     // The batch could end after any block.
-    invariant start <= batch.end <= blocks.end
-      and batch.bytes == reply_part(register, known, blocks, start, batch.end)
+    invariant rest.start <= batch.end <= rest.end
+      and batch.bytes == reply_part(register, known, limit, previous, rest.start, batch.end)
+      and batch.last_sent == last_sent(register, limit, previous, rest.start, batch.end)
 
     block = batch.end
-    nodes = known.nodes_for_block(block, knowledge.blocks_before(block, blocks))
-    put_nodes(edit batch.bytes, register, nodes)
-    protocol.put_block(edit batch.bytes, block, register.record(block))
+    record = register.record(block)
+    if limit is some(most) and record.size > most {
+      batch.bytes.extend(protocol.skipped_line(block, record.size))
+      skipped_size += record.size
+    } else {
+      nodes = known.nodes_for_block(block, knowledge.just(batch.last_sent))
+      put_nodes(edit batch.bytes, register, nodes)
+      protocol.put_block(edit batch.bytes, block, record)
+      batch.last_sent = block
+    }
+
     batch.end += 1
   }
 
