@@ -654,8 +654,9 @@ test "a record can be empty, or hold any bytes" {
 // The parcels are 0 to 4. Each has some blocks side by side, and some far apart.
 fn parcel_for(block: Int) -> Int { block * block / 7 % 5 }
 
+// The sizes go up and down, so that a limit skips scattered blocks and runs of them.
 fn record_for(block: Int, padding: Size = 0) -> Text {
-  "{parcel_for(block)} deed-{block}{".".repeat(padding)}"
+  "{parcel_for(block)} deed-{block}{".".repeat(padding + block * block / 5 % 4)}"
 }
 
 // Appends the blocks between two lengths, on the connection "registry".
@@ -683,6 +684,29 @@ fn Notary.download(edit self, connection: Str, first: Int, count: Int, padding: 
   }
 }
 
+// Checks that each block is sent or skipped as its size calls for, and confirms those that are
+// sent.
+fn Notary.skim(edit self, connection: Str, first: Int, count: Int, limit: Int, padding: Size = 0) {
+  blocks = List.filled_by(count, i => first + i)
+  sizes = blocks.map(block => (block, record_for(block, padding).size))
+  (arrival_count, skip_count) = (@arrivals.size, @skips.size)
+  @ask(connection, "FETCH {first} {count} {limit}\n")
+  expect @arrivals[arrival_count..] == blocks
+  expect @skips[skip_count..] == sizes.filter(((_, size)) => size > limit)
+
+  sent = blocks.filter(block => record_for(block, padding).size <= limit)
+  @confirm_each(connection, sent, padding)
+}
+
+fn Notary.confirm_each(edit self, connection: Str, blocks: [Int], padding: Size) {
+  for block in blocks {
+    expect @records.get(block) == record_for(block, padding).into_bytes()
+  }
+
+  if blocks.is_empty() { return }
+  @ask(connection, blocks.map(block => "CONFIRM BLOCKS {block} 1\n").join(""))
+}
+
 // Asks for some blocks, gets only so many bytes of the reply, and then comes back.
 fn Notary.download_part(edit self, connection: Str, first: Int, count: Int, size: Size) {
   @receive(write_bytes(connection, "FETCH {first} {count}\n", 10s).bytes().first_items(size))
@@ -704,12 +728,7 @@ fn Notary.trace_parcels(
   earlier_count = @arrivals.size
   @ask(connection, "HISTORY {first} {count} {parcels.map(it => "{it}").join(" ")}\n")
   expect @arrivals[earlier_count..] == blocks
-  for block in blocks {
-    expect @records.get(block) == record_for(block, padding).into_bytes()
-  }
-
-  if blocks.is_empty() { return }
-  @ask(connection, blocks.map(block => "CONFIRM BLOCKS {block} 1\n").join(""))
+  @confirm_each(connection, blocks, padding)
 }
 
 type Growth = Int where 1 <= it <= 20
@@ -719,6 +738,7 @@ type Step =
   | grow(Growth)
   | move_on(u8)
   | download(u8, u8)
+  | skim(u8, u8, limit: u8)
   | break_off(u8, u8, size: u8)
   | history(u8, u8, Named)
 
@@ -751,6 +771,10 @@ fn follow(first_length: Growth, steps: [Step], padding: Size) {
         :download(a, b) => {
           (first, count) = pick_range(caller.length, a, b)
           caller.download("notary", first, count, padding)
+        }
+        :skim(a, b, limit) => {
+          (first, count) = pick_range(caller.length, a, b)
+          caller.skim("notary", first, count, padding + 7 + limit % 7, padding)
         }
         :break_off(a, b, size) => {
           (first, count) = pick_range(caller.length, a, b)
@@ -786,6 +810,20 @@ test "the same holds where a reply goes on from one batch to the next" (
 ) {
   set_time_limit(120s)
   follow(first_length, steps, padding)
+}
+
+// With this padding each block is a batch, so some batches have nothing but a SKIPPED line.
+test "a block builds on the last that was sent, however many batches have been skipped since" {
+  with_server(() => {
+    padding = 70_000
+    sign_in("registry")
+    publish(0, 23, padding)
+    var caller = Notary.new()
+    caller.move_to("notary", 23)
+    caller.skim("notary", 1, 22, padding + each(8..12), padding)
+    expect caller.records.size > 1 and caller.skips.size > 1
+    caller.download("notary", 0, 23, padding)
+  })
 }
 
 test "a download goes on in a newer edition, after the server has lost power" {
@@ -838,7 +876,7 @@ test "a damaged disk ends a reply between two blocks, and the server goes on" {
     var caller = Notary.new()
     caller.move_to("notary", 6_000)
     sim.allow_panics(1)  // The store gives up the read by stopping the task that it runs in.
-    request = each("FETCH 0 6000", "HISTORY 0 6000 0 1 2 3 4 Quixotic-jumble")
+    request = each("FETCH 0 6000", "FETCH 0 6000 14", "HISTORY 0 6000 0 1 2 3 4 Quixotic-jumble")
     reply = write_bytes("notary", "{request}\nLATEST\n", 10s)
     expect reply.is_closed()
 
@@ -923,6 +961,7 @@ test "notaries download at once while the register grows" {
           var caller = Notary.new()
           caller.move_to("notary-{i}", 11)
           caller.download("notary-{i}", 3 * i, 2)
+          caller.skim("notary-{i}", 0, 11, 8 + i)
           caller.trace_parcels("notary-{i}", 0, 11, [i, 4])
           caller.download("notary-{i}", 0, 11)
         }),
@@ -957,6 +996,8 @@ test "the notary complains of a node too many or too few" {
     expect caller.receive(block_0) fails :missing_node
     expect caller.receive("NODE 0 2 975d71cfcc09e2b0\n") fails :surplus_node
     expect caller.receive("NODE 0 1 95ee6d5e311abdf6\n{block_2}") fails :surplus_node
+    caller.hang_up()
+    expect caller.receive("NODE 0 1 95ee6d5e311abdf6\nSKIPPED 0 3\n") fails :surplus_node
   })
 }
 

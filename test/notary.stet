@@ -12,7 +12,8 @@ type Place = (Int, Int)  // a node's level and index
 pub type Notary {
   pub readonly length: Int = 0,
   pub readonly records: Map<Int, List<u8>> = Map(),  // the blocks that it has verified
-  pub readonly arrivals: List<Int> = [],             // the number of each block as it came
+  pub readonly arrivals: List<Int> = [],             // the number of each block, sent or skipped
+  pub readonly skips: List<(Int, Int)> = [],         // each skipped block's number and size
   pub readonly reply_count: Int = 0,                 // how many replies have ended
   editions: List<Text> = [],                         // the line of each that it has verified
   verified: Map<Place, u64> = Map(),
@@ -34,6 +35,11 @@ pub fn Notary.receive(edit self, bytes: [u8]) {
         if rest.size <= number(size) { break }
         @check_block(number(block), rest[..number(size)])
         at += number(size) + 1
+      }
+      ["SKIPPED", block, size] => {
+        if not @pending.is_empty() { fail Complaint.surplus_node }
+        @skips.push((number(block), number(size)))
+        @arrivals.push(number(block))
       }
       ["EDITION", length, root] => {
         @check_edition(number(length), checksum(root))
