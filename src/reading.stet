@@ -10,7 +10,7 @@ import ./register { database, Edition, Found, Register }
 import ./spans { Span }
 import ./tree { Block, Length, Node }
 
-part history
+part history, skipping
 
 // A range is read and sent in batches of about this many bytes, so it can be of any size.
 const batch_size = 64 << 10
@@ -156,7 +156,7 @@ spec fn last_sent(
 }
 
 // What the reply has for the blocks between two positions: one line for each that's skipped, and
-// for any other its chosen nodes and then its record.
+// for any other its chosen nodes and then its record. skipping.stet proves more about it.
 spec fn reply_part(
   register: Register,
   known: Knowledge,
@@ -196,8 +196,8 @@ fn read_batch(
   claim result.bytes == reply_part(register, known, limit, previous, rest.start, result.end)
   claim result.last_sent == last_sent(register, limit, previous, rest.start, result.end)
 
-  // A record is read even if it's skipped, so it counts toward the batch. Otherwise one turn could
-  // read gigabytes.
+  // A record is read even if it's skipped, so it counts toward the batch. Otherwise a batch could
+  // read gigabytes before the caller heard anything.
   var batch = RangeBatch { end: rest.start, last_sent: previous }, skipped_size = 0
   while batch.end < rest.end and batch.bytes.size + skipped_size < batch_size {
     // The batch could end after any block.

@@ -1,20 +1,20 @@
-// Only proofs: the nodes of a history, whose blocks are scattered.
+// Only proofs: the nodes of a reply whose blocks may be scattered, by a history or by a limit.
 //
-// The server only remembers a history's last block. These claims go by all of its blocks so far,
-// which they call `checked`, and by none that was passed over.
+// The server only remembers the last block that it sent. These claims go by all that it has sent so
+// far, which they call `checked`, and by none that was passed over.
 part of knowledge
 
 spec fn Knowledge.has_opened_after(self, node: Node, checked: [Block]) -> Bool {
   @has_opened(node, no_blocks) or any block in checked { node.has_block(block) }
 }
 
-spec fn Knowledge.holds_after(self, node: Node, checked: [Block]) -> Bool {
+pub spec fn Knowledge.holds_after(self, node: Node, checked: [Block]) -> Bool {
   node.level < tree.top_level
     and node.end() <= @edition
     and @has_opened_after(node.parent(), checked)
 }
 
-spec fn Knowledge.can_compute_after(self, node: Node, checked: [Block], sent: [Node]) -> Bool {
+pub spec fn Knowledge.can_compute_after(self, node: Node, checked: [Block], sent: [Node]) -> Bool {
   decreases node.level
 
   if @holds_after(node, checked) or sent.has(node) { return true }
@@ -27,7 +27,7 @@ spec fn leads_up_to(checked: [Block], block: Block) -> Bool {
   every earlier in checked { earlier <= checked[checked.size - 1] < block }
 }
 
-pub proof fn a_history_has_just_the_nodes_needed(
+pub proof fn a_block_has_just_the_nodes_needed(
   known: Knowledge,
   checked: [Block],
   block: Block,
