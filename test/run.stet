@@ -130,6 +130,16 @@ fn check_long_history(edit connection: listener.Connection) {
   if caller.arrivals != expected { panic("the history has the wrong blocks") }
 }
 
+// The whole register, without its longer names and its large records.
+fn check_long_skipping(edit connection: listener.Connection) {
+  var caller = Notary.new()
+  move_to(edit caller, edit connection, length)
+  ask(edit caller, edit connection, "FETCH 0 {length} 64\n")
+  blocks = List.filled_by(length, i => i)
+  over = blocks.filter(it => it % 4 == 1 or it >= small_count).map(it => (it, record_for(it).size))
+  if caller.arrivals != blocks or caller.skips != over { panic("the wrong blocks were skipped") }
+}
+
 // Confirms every other block, up to the quota of 100,000 spans.
 fn check_quota(edit connection: listener.Connection) {
   var caller = Notary.new()
@@ -325,8 +335,8 @@ fn Downloads.size(self) -> Int { @received }
 fn Downloads.finish(edit self) { @has_one_ended = true }
 fn Downloads.is_finished(self) -> Bool { @has_one_ended }
 
-// Asks for the small records three times, which is far more than the sockets' buffers hold, and
-// reads them as fast as they come.
+// Sends the request three times, which for the small records is far more than the sockets' buffers
+// hold, and reads the replies as fast as they come.
 fn download_unchecked(edit connection: listener.Connection, request: Str) {
   var caller = Notary.new()
   move_to(edit caller, edit connection, length)
@@ -393,6 +403,7 @@ fn check_registry_among_busy_notaries(port: net.Port) {
   notaries = fill_from_own_addresses(port)
   loads: List<Text> = [
     "FETCH {small_count} 8\n",
+    "FETCH {small_count} 8 0\n".repeat(10),
     "FETCH 0 20000\n",
     "HISTORY 0 20000 deed\n",
     "EXTEND {length}\nLATEST\n".repeat(1_000),
@@ -445,6 +456,7 @@ fn main() {
   })
 
   with_connection(port, connection => check_long_history(edit connection))
+  with_connection(port, connection => check_long_skipping(edit connection))
   with_connection(port, connection => check_quota(edit connection))
   _ = tasks.map_index(40, i => with_connection(port, connection => {
     var other = Notary.new()
@@ -460,6 +472,9 @@ fn main() {
   }
 
   check_newcomers_are_served(port, 1, "HISTORY 0 {small_count} deed\n")
+
+  // These give the server gigabytes to read, and little to send that could make it wait.
+  check_newcomers_are_served(port, 1, "FETCH {small_count} 8 0\n".repeat(1_000))
 
   stop_server(server)
 
