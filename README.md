@@ -55,6 +55,19 @@ It comes back later, says what it has verified, and moves on to edition 5. After
     dogwood
     END
 
+A notary on a slow line asks for blocks 2 to 4, but for no record of over 5 bytes:
+
+    $ ask 'CONFIRM EDITION 5 cc32adc719456d9c\nFETCH 2 3 5\n'
+    OK
+    NODE 0 3 203d543ebb2baeb4
+    NODE 1 0 5e94fd16cf48efcb
+    BLOCK 2 5
+    cedar
+    SKIPPED 3 7
+    BLOCK 4 3
+    elm
+    END
+
 The registry records three deeds, and a notary who has checked edition 8 asks for all that's on the
 parcel 12/3:
 
@@ -154,13 +167,21 @@ without waiting, and are answered in order, but keep reading while you send.
 | `EXTEND length` | `NODE level index checksum` for each node that leads from your edition to that one, and then its `EDITION` line |
 | `CONFIRM EDITION length root` | `OK`. Send it once you have checked that edition, which then becomes yours |
 | `FETCH first count` | For each block, its `NODE` lines, `BLOCK number size`, that many bytes and a newline. Then `END` |
-| `HISTORY first count parcel [parcel ...]` | The same, for just the blocks of that range that are on those parcels, lowest first |
+| `FETCH first count limit` | The same, but a block whose record has more than `limit` bytes has just the line `SKIPPED number size` |
+| `HISTORY first count parcel [parcel ...]` | As for `FETCH` with no limit, for just the blocks of that range that are on those parcels, lowest first |
 | `CONFIRM BLOCKS first count` | `OK`. Send it once you have checked those blocks |
 | `AUTH token` | `OK`. The token is the rest of the line, so it may have spaces inside, and up to 1,019 bytes |
 | `APPEND length count`, and for each record a line with its size, its bytes and a newline | The new `EDITION` line, once it's on disk. `length` has to be the latest, so a retry can't append twice |
 
 A connection begins in the empty edition, with nothing confirmed. If a block doesn't match, confirm
-those before it, drop the rest of the reply, and fetch again from there.
+those that you checked before it, drop the rest of the reply, and fetch again from there.
+
+**To skip large records,** give `FETCH` a limit, from 0 to 2^48 − 1. It's for that request alone.
+Each block of the range is then either sent or named as skipped, in order, and `END` comes last even
+if all were skipped. A skipped block has no nodes, and the blocks after it don't rely on it. You
+haven't checked it, so **confirm only the blocks that you got,** and fetch it whenever you like. No
+checksum covers the size in a `SKIPPED` line. The server still reads a skipped record from its disk,
+so a damaged one ends the reply with `down`.
 
 **To resume,** confirm each edition that led to yours, oldest first, and then each run of blocks
 that you checked in those, in any order. An edition led to yours if you checked an `EXTEND` from it
@@ -229,9 +250,9 @@ rule out a panic, which would end that connection.
 **Choosing the nodes** (src/knowledge.stet), at every length and after any confirmations:
 
 - A block's nodes lead from it to a node that the caller has verified, given that it has checked the
-  blocks before it in the same reply.
-- In a history, the same holds given just the blocks that it sent, and no node is chosen that the
-  caller could compute from those (src/scattering.stet).
+  blocks that were sent before it in the same reply.
+- That takes no block that a fetch skipped or a history passed over, and no node is chosen that the
+  caller could compute from those that were sent (src/scattering.stet and src/skipping.stet).
 - An edition's nodes let the caller compute each of its peaks, they cover only newer blocks, and none
   comes twice.
 - No node is chosen that the caller holds or can compute from those it holds.
@@ -260,8 +281,10 @@ damaged, or that another program wrote.
 **The replies** (src/reading.stet, src/history.stet and src/checking.stet):
 
 - Unless a read fails, a range is refused just when it goes beyond the caller's edition. Otherwise
-  what's sent is each block once, in order, after just its chosen nodes with their stored checksums,
-  wherever the batches end. `END` comes only after the last block.
+  the reply has each block once, in order, wherever the batches end. If its record is over the limit,
+  that's just a `SKIPPED` line with its number and size. Any other block, and each one if there's no
+  limit, is sent after just its chosen nodes with their stored checksums. `END` comes only after the
+  last block.
 - A history is made of searches that cover its range from end to end. Each finds just the blocks
   that are on the named parcels, in order, and what's sent is each of those once, after just its
   chosen nodes with their stored checksums. `END` comes only after the last, and never after a failed
@@ -291,8 +314,8 @@ removes an entry from the index, or gives a root to any length but the one that 
 - Parsing, how each line is spelled, and that each request reaches the right function above with its
   own connection's confirmations. So are the replies to `LATEST`, `ROOT` and `CONFIRM`, and the other
   refusals. A strict caller that shares no code with the server checks generated downloads and
-  histories, with appends, interruptions and several batches, and complains of any node too many or
-  too few.
+  histories, with limits, appends, interruptions and several batches, and complains of any node too
+  many or too few.
 - That the first start indexes all of an older folder, through kills and a bad disk, and that the
   server still serves a damaged one. With a million records, on the built program, so is the speed of
   a short history (test/million.stet).
@@ -321,5 +344,5 @@ The register is on disk, and the server uses one core. Its measured speed is und
 | protocol | Requests and replies on the wire |
 | reading, history, publishing | The notaries' requests, and the registry's |
 | published | The edition that the data must have at startup |
-| resuming, checking, scattering | Only proofs, about a caller that resumes, one that checks a block, and one that gets a history |
+| resuming, checking, scattering, skipping | Only proofs, about a caller that resumes, one that checks a block, one that gets scattered blocks, and a fetch with a limit |
 | talk, main | One connection's loop, and starting up |
