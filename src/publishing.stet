@@ -1,4 +1,5 @@
 // The registry's side of the protocol: signing in, and appending.
+import tasks
 import server/auth_throttle
 import server/config
 import server/listener
@@ -7,6 +8,10 @@ import server/saved_state
 import ./protocol { RecordCount, Refusal }
 import ./register { database, Edition, Register }
 import ./tree { Length }
+
+// How often an append is tried while memory is short, and how long it waits between tries.
+const max_tries = 100
+const pause = 100ms
 
 // Only `sign_in` can make one of these, and an append needs one.
 pub type Publisher { name: Text }
@@ -31,8 +36,10 @@ pub fn Publisher.append(
   after: Length,
   count: RecordCount,
 ) -> Edition {
-  // All of the records go in one change, and the append only succeeds once that has been saved.
-  claim saved_state.Database.change.calls.size <= 1
+  // The append only succeeds once it has been saved, and is only tried again for want of memory.
+  claim never uses saved_state.Database.change except [save]
+  claim before try_to_save(_, _) { try_to_save never called or last try_to_save returned none }
+
   claim if succeeds { saved_state.Database.change returned _ }
 
   // It returns the edition that came of adding the records that were read, at the length named.
@@ -46,12 +53,37 @@ pub fn Publisher.append(
 
   if count > tree.max_length - after { fail Refusal.large }
   records = read_records(edit connection, count)
-  edition = database.change(rules.no_caller(), (register, _) => {
+
+  // A large store now and then takes so much memory that the append doesn't fit beside it, even
+  // with few callers. That soon passes.
+  for _ in 0..max_tries {
+    if try_to_save(after, records) is some(edition) {
+      Log.line("{@name} published edition {edition.length}")
+      return edition
+    }
+
+    if tasks.sleep(pause) is not :woke { break }
+  }
+
+  fail Refusal.down
+}
+
+// Returns none if memory ran out before anything was written.
+fn try_to_save(after: Length, records: [List<u8>]) -> Edition? {
+  tasks.isolated(() => save(after, records)) catch tasks.StopReport(report) {
+    if report.reason is :memory and not report.had_side_effect { return none }
+    fail Refusal.down
+  }
+}
+
+fn save(after: Length, records: [List<u8>]) -> Edition {
+  // All of the records go in one change, at the length named. So no later try can add them again.
+  claim saved_state.Database.change.calls.size <= 1
+  claim before Register.append(register, _) { register.length == after }
+
+  database.change(rules.no_caller(), (register, _) => {
     if register.length == after { some(register.append(records)) } else { none }
   }) else fail Refusal.stale
-
-  Log.line("{@name} published edition {edition.length}")
-  edition
 }
 
 // Each record is a line with its size, and then that many bytes and a line ending.

@@ -16,16 +16,32 @@ const memory_per_caller = 4 << 20
 // The largest append takes about 40 MiB, the store's cache 32 MiB, and the program itself 17 MiB.
 const reserved_memory = 96 << 20
 
-// A small server takes this many callers anyway, though a large append may then not fit.
-const min_callers = 8
+// From this much memory up, the largest append always has to fit.
+const promised_memory = 256 << 20
 
-// A large request is stopped once about two thirds of the memory limit is in use. The listener
-// shares out a half, and the store's indexes can take a sixth, so the reserve has to come out of
-// that half. Each caller is charged a part of it. Setting `max_connections` instead would lose the
-// spare places that the listener keeps for callers from other addresses.
+// A server with less takes this many callers anyway, and a large append may then not fit.
+const small_server_callers = 8
+
+// How many callers the server takes, on both addresses together.
+fn place_count(memory_limit: Int) -> Int {
+  if memory_limit < promised_memory { return small_server_callers }
+
+  // A large request is stopped once about two thirds of the memory limit is in use. The listener
+  // shares out a half, and the store's indexes can take a sixth, so the reserve has to come out of
+  // that half.
+  usual = (memory_limit / 2 - reserved_memory) / memory_per_caller
+
+  // With tens of millions of records, the store needs more than its reserve. From 304 MiB there's
+  // room for that anyway, as callers hold less than they're counted at. These two numbers were
+  // measured by hand, as README.md describes.
+  min(usual, 6 + (memory_limit - promised_memory) / (6 << 20))
+}
+
+// The listener's half of the memory is charged to the callers in equal parts. Setting
+// `max_connections` instead would lose the spare places that it keeps for callers from other
+// addresses.
 fn memory_charge(memory_limit: Int) -> Int {
-  shared = memory_limit / 2
-  max(shared / max((shared - reserved_memory) / memory_per_caller, min_callers), memory_per_caller)
+  max(memory_limit / 2 / place_count(memory_limit), memory_per_caller)
 }
 
 fn common_options() -> listener.Options {

@@ -306,6 +306,44 @@ fn check_room_on_own_address(port: net.Port, memory: Setting) -> (Int, Int) {
   (notary_count, other_count + 1)
 }
 
+// With this little memory the largest append fits alone, but not among callers that hoard. So it
+// has to be tried again once they have gone, and published just once.
+fn check_append_waits_for_memory(port: net.Port) {
+  server = start_server(port, "96M")
+  with_registry(port, registry => {
+    before = latest_length(edit registry)
+    _ = among_hoarders(port, () => {
+      registry.send(eight_large_records(before))
+      registry.flush()
+      _ = tasks.sleep(1s)
+    })
+
+    expect_line(edit registry, "EDITION {before + 8} ")
+    if latest_length(edit registry) != before + 8 { panic("the append was made twice") }
+  })
+
+  stop_server(server)
+}
+
+// With less still it never fits, and in the end it's refused.
+fn check_append_gives_up(port: net.Port) {
+  server = start_server(port, "64M", ["--data", "tiny"])
+  with_registry(port, registry => {
+    registry.send(eight_large_records(0))
+    expect_line(edit registry, "ERR down")
+  })
+
+  with_connection(port, connection => {
+    if latest_length(edit connection) != 0 { panic("a refused append was published") }
+  })
+
+  stop_server(server)
+}
+
+fn eight_large_records(after: Int) -> Text {
+  "APPEND {after} 8\n{"1048576\n{record_for(length)}\n".repeat(8)}"
+}
+
 // These add up to enough that the store writes and merges its files meanwhile.
 pub fn append_every_shape(edit registry: listener.Connection) {
   for count in [8, 3_000, 9, 128, 8, 1_000, 3_000, 8] { append_largest(edit registry, count) }
@@ -482,10 +520,14 @@ fn main() {
   if fill_up(port) != 8 { panic("64 MiB should have room for 8 callers") }
   stop_server(small_server)
 
-  if check_room_to_append(port, "256M") != 8 { panic("256 MiB should have room for 8 callers") }
+  check_append_waits_for_memory(port)
+  check_append_gives_up(port)
+
+  if check_room_to_append(port, "256M") != 6 { panic("256 MiB should have room for 6 callers") }
   if check_room_to_append(port, "512M") != 40 { panic("512 MiB should have room for 40 callers") }
 
-  if check_room_on_own_address(port, "256M") != (6, 2) { panic("256 MiB should have 6 and 2") }
+  if check_room_on_own_address(port, "256M") != (4, 2) { panic("256 MiB should have 4 and 2") }
+  if check_room_on_own_address(port, "304M") != (12, 2) { panic("304 MiB should have 12 and 2") }
   if check_room_on_own_address(port, "512M") != (38, 2) { panic("512 MiB should have 38 and 2") }
   check_registry_among_busy_notaries(port)
 }
