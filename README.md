@@ -99,12 +99,34 @@ for that. The largest took 8 seconds among 102 who downloaded flat out, and a mi
 sent the costliest confirmations.
 
 **Memory.** `STET_MEMORY=1G` sets the server's limit, which is otherwise the container's or the
-machine's. It takes as many callers as leave room for the largest append: 8 with 256 MiB, and one
-more for each further 8 MiB, so 104 with 1 GiB. With `--listen-registry`, that leaves 6 and 102 for
-the public address. With under 256 MiB it still takes up to 8 in all, and a large append may not fit.
-A request that runs out of memory can end its connection with no reply. 256 MiB is tight for tens of
-millions of records: with every notary holding all that it could, up to one in a hundred of the
-largest appends ended that way, and had to be sent again.
+machine's. It takes as many callers as leave room for the largest append: 6 with 256 MiB, one more
+for each further 6 MiB up to 304 MiB, and from there one more for each 8 MiB.
+
+| Memory | 256 MiB | 304 MiB | 512 MiB | 1 GiB |
+|-|-|-|-|-|
+| Places in all | 6 | 14 | 40 | 104 |
+| With `--listen-registry`, on the public address | 4 | 12 | 38 | 102 |
+| And on the registry's own | 2 | 2 | 2 | 2 |
+
+With under 256 MiB it takes up to 8 in all, and a large append may not fit. If memory runs out
+while an append is being stored, the server tries it again, up to 100 times and a tenth of a second
+apart, and then answers `down`. Any other request that runs out can end its connection with no reply.
+
+With 256 MiB or more, and up to 80 million records, the largest append fits whatever the notaries
+hold. That rests on a measurement by hand, on a register that grew from 80 million records, each
+with a parcel of its own. Every other place was taken by a caller that held all it could:
+
+| Memory | Places in all | Appends of 8 MiB | Refused | Records at the first refusal |
+|-|-|-|-|-|
+| 256 MiB | 8, as before | 378 | 1 | under 84 million |
+| 256 MiB | 7 | 726 | 6 | 85 million |
+| **256 MiB** | **6** | **1,745** | **3** | **88 million** |
+| 256 MiB | 5 | 823 | 2 | 88 million |
+| **304 MiB** | **14** | **921** | **0** | |
+| **384 MiB** | **24** | **1,109** | **0** | |
+
+**256 MiB isn't enough for a larger register,** since the store itself takes more memory as it grows.
+Beyond 80 million records, give the server 384 MiB or more. Nothing over 90 million was measured.
 
 **Data.** A folder with no data starts an empty register, so set `DATA_THERE=1` after the first run,
 and the server will refuse that. Keep backups, since a damaged file stops the server from starting,
@@ -270,7 +292,8 @@ program can make:
   from left to right. Those checksums are the ones in the table above.
 - No root, node or record is changed or removed, and a length that was passed over never gets a root.
 - An append only succeeds if the records that were read became the next blocks, in order, after the
-  length that it named. It's one change, and it only succeeds once the store has saved that.
+  length that it named. Each try is one change at that length, so no record is added twice, and it
+  only succeeds once the store has saved that.
 - The index has each block that it covers under its parcel, by the rule above, and has nothing else.
   That holds from an older folder too. Once it covers the whole register, it does after every change.
   Indexing older records changes nothing else (src/indexing.stet and src/parcel.stet).
@@ -327,6 +350,8 @@ removes an entry from the index, or gives a root to any length but the one that 
 - The time limits, the limit on guesses, and that a damaged table file ends a reply between blocks.
 - Each size limit, the quota, a full server, 40 callers at once, that a new caller is served during
   others' downloads, and that readers leave memory for appends, on the built program (test/run.stet).
+  So is that an append which is short of memory is tried again, and refused in the end. Memory with
+  tens of millions of records is only measured by hand.
 - That the registry can publish on its own address while notaries hold every place, with all the
   memory that they can or with the core kept busy, also on the built program.
 
