@@ -266,66 +266,62 @@ took 9 s, or 11 to 17 s across 365 parcels, where `FETCH` took 3 s.
 
 ## What's proved
 
-The proofs assume that the store's tables and the other libraries work as documented. They don't
-rule out a panic, which would end that connection.
+The proofs assume that the libraries work as documented, and that the data folder is undamaged and
+was written by this server. Nothing checks the whole tree as the server runs. They also leave out:
 
-**Choosing the nodes** (src/knowledge.stet), at every length and after any confirmations:
+- **That a good request succeeds.** It's only tested that a reply gets to its end, and that a valid
+  append is accepted. A panic isn't ruled out either, and would end that connection.
+- **Reading requests and writing lines.** That includes an append's records, passing on what a caller
+  confirms, and the numbers printed in a `NODE`, `EDITION` or `SKIPPED` line. Those are only tested.
 
-- A block's nodes lead from it to a node that the caller has verified, given that it has checked the
-  blocks that were sent before it in the same reply.
-- That takes no block that a fetch skipped or a history passed over, and no node is chosen that the
-  caller could compute from those that were sent (src/scattering.stet and src/skipping.stet).
+**Choosing the nodes** (src/knowledge.stet, src/scattering.stet, src/skipping.stet and
+src/resuming.stet). A caller *holds* the nodes that it got or computed for the editions and blocks
+that it has confirmed, and for the blocks already sent in the same reply. At every length:
+
+- A block's nodes lead from it to a node that the caller holds. They never rely on a block that a
+  fetch skipped or a history passed over.
 - An edition's nodes let the caller compute each of its peaks, they cover only newer blocks, and none
   comes twice.
 - No node is chosen that the caller holds or can compute from those it holds.
-- The server takes a new caller to hold nothing. After each block or edition, it takes the caller to
-  hold what it held before and what it was sent, and nothing that it couldn't compute from those and
-  the block. A confirmation is only turned down there at the quota.
-- A caller that resumes as above, in at most 100,000 requests, has none of them turned down there,
-  and is taken to hold just what it held before (src/resuming.stet).
+- The server keeps track of that correctly. A new caller holds nothing. Each block or edition adds
+  the nodes that came with it, and only what can be computed from those, the block and what was held.
+- A confirmation is only refused as `scattered` at the quota.
+- A caller that resumes as above, in at most 100,000 requests, stays within the quota. If it leaves
+  out no run, and only editions whose last or next block it has checked, it's taken to hold just
+  what it held before.
 
-**The saved register** (src/register.stet), from an empty one and through every change that the
-program can make:
+**The saved register** (src/register.stet, src/indexing.stet and src/parcel.stet), through every
+change that the program can make:
 
-- Each node within the length is stored, as the checksum of its record or of its two children. The
-  latest length has a root, and each root is the checksum of its length and of that length's peaks,
-  from left to right. Those checksums are the ones in the table above.
+- Every node and root is the checksum that the table under "The tree" gives. No node is missing, and
+  the latest length has a root.
 - No root, node or record is changed or removed, and a length that was passed over never gets a root.
-- An append only succeeds if the records that were read became the next blocks, in order, after the
-  length that it named. Each try is one change at that length, so no record is added twice, and it
-  only succeeds once the store has saved that.
-- The index has each block that it covers under its parcel, by the rule above, and has nothing else.
-  That holds from an older folder too. Once it covers the whole register, it does after every change.
-  Indexing older records changes nothing else (src/indexing.stet and src/parcel.stet).
-
-Nothing checks the whole tree as the server runs. So this says nothing of a data folder that's
-damaged, or that another program wrote.
+- An append only succeeds once its records are saved as the next blocks, in order, after the length
+  that it named. They go in one change, and a retry can't add them a second time.
+- The index lists each block that it covers under that block's parcel, and has nothing else. Once it
+  covers the whole register, it always does. Indexing an older folder changes nothing but the index.
 
 **The replies** (src/reading.stet, src/history.stet and src/checking.stet):
 
-- Unless a read fails, a range is refused just when it goes beyond the caller's edition. Otherwise
-  the reply has each block once, in order, wherever the batches end. If its record is over the limit,
-  that's just a `SKIPPED` line with its number and size. Any other block, and each one if there's no
-  limit, is sent after just its chosen nodes with their stored checksums. `END` comes only after the
-  last block.
-- A history is made of searches that cover its range from end to end. Each finds just the blocks
-  that are on the named parcels, in order, and what's sent is each of those once, after just its
-  chosen nodes with their stored checksums. `END` comes only after the last, and never after a failed
-  read or for a range that the index doesn't cover. A range beyond the caller's edition is refused.
-  That any other history gets its whole reply is only tested.
-- Combining a stored block with those checksums gives the stored checksum of a node that the caller
-  has verified. So an undamaged block checks out.
+- A fetch or a history that goes beyond the caller's edition is refused. No other fetch is, unless a
+  read fails.
+- A fetch that ends in `END` has each block of its range, once and in order. A block is skipped just
+  when its record is over the limit, and none is if there's no limit.
+- A history that ends in `END` has each block of its range that's on the named parcels, once and in
+  order, and no other. There's no `END` after a failed read, or for blocks that aren't indexed yet.
+- Each block that's sent comes after just its chosen nodes, with their stored checksums. If it
+  arrives undamaged, it checks out against a node that the caller holds.
 - The reply that's made for `EXTEND` is just the chosen nodes with their stored checksums, and then
-  that length's root. It's refused only for a length that's unpublished or older, or a failed read.
+  that length's root. A length that's unpublished, or older than the caller's edition, is refused.
 
-**Appending** (src/main.stet, src/talk.stet and src/publishing.stet): apart from the indexing of
-older records, only an append asks the store for a change, and only after the library has accepted a
-token on the same connection. A connection that's marked as the public address's never has a token
-checked, and never appends. Which connections get that mark is only tested.
+**Appending** (src/main.stet, src/talk.stet and src/publishing.stet): apart from indexing an older
+folder, only an append changes the register, and only after a token was accepted on that connection.
+With `--listen-registry`, a public connection never has a token checked, and never appends. That
+each connection is rightly marked as public or not is only tested.
 
-**Starting** (src/main.stet and src/published.stet): no port is opened until each edition that the
-server was told of has been found in the saved register, with that root. Unless a read fails, a
-register that has them all passes that check. As above, this says nothing of a damaged folder.
+**Starting** (src/main.stet and src/published.stet): no port is opened until each edition given by
+`--published` has been found in the saved register, with that root. Unless a read fails, a register
+that has them all passes that check.
 
 ## What's checked as it runs
 
