@@ -75,3 +75,48 @@ and no lost data. Everything was run on the built program, over loopback.
 
 I didn't try a full disk, a power failure, guesses from a public address, or a folder from before
 histories.
+
+## 2027-01-09, of 74d7673
+
+I looked where the review above didn't, and found no new bug. The code hasn't changed, so its two
+bugs are still open, and I didn't run them again. Everything was run on the built program, over
+loopback. Disk faults, the clock and a public address were faked by intercepting the server's calls.
+
+### For the owner to decide
+
+- **Should README.md say how to take a backup?** It only says "Keep backups", and a copy of a running
+  server's folder can be useless, with no warning. I ran `cp -a` on a folder of 13 GB while the
+  registry appended two plans a second. It exited with 0, but the server refused the copy with 4, for
+  a missing table file, **three times out of three.** It refused two copies by `tar` too, though `tar`
+  did warn. A copy of the stopped server was fine. So were quick copies of a small folder, so an
+  operator's early trials would pass. The startup log suggests `stet deploy backup`, which this
+  toolchain lacks. No copy gave a wrong reply, so I don't count it as a bug.
+- **Should `stale` stop the appends that were sent behind it?** At length n, a clerk sends
+  `APPEND n 1` with `12/3 grant` and `APPEND n+1 1` with `12/3 mortgage`, without waiting, as
+  README.md's example does. Another clerk has just appended one record. The first gets `ERR stale`,
+  and then the mortgage is published without its grant, for good. That follows the protocol, but
+  README.md doesn't warn of it.
+- **Should a trickling append keep its place on the registry's address?** NOTES.md says that only
+  silence closes it. With both places taken, a third caller displaced an append that came at 100
+  bytes a second, which got `ERR busy` after 62 s. At 1,000 bytes a second it was published. That's
+  the library's way of holding off callers.
+
+### What I tried that was right
+
+- A full disk, with three sizes of record, and a restart while it was full. Appends got `ERR down`,
+  reads stayed right, and appends went on once there was room. Also failed reads, writes and syncs,
+  and syncs of 8 s. No acknowledged edition was lost, and nobody saw one before it was synced.
+- Folders written by the server at f97d377, from before histories. I stopped the first start with
+  four kinds of signal, gave it 64 MiB, refused it by `--published`, and went back to the earlier
+  server. With 50 million records and 256 MiB, it took 12 minutes to listen. Each history was whole.
+- A register of plans and long entries, grown from empty to 32 GB in 256 MiB among callers that hoard.
+  All 4,096 appends of 8 MiB were published. So was every append among 4 to 998 busy notaries, on that
+  register with a cold or slow disk, and among up to 102 on one of 45 million records.
+- Floods of callers that linger, stay silent or drop a download, and a million wrong tokens, with
+  1,024 open files on a small register. The registry always published within a second.
+- A backup copied over a newer folder, the clock ten years ahead and behind, and a jump of a day.
+- Guesses from a public address, with padded tokens too. Records that look like HTTP, TLS or STUN,
+  odd spaces in parcels' names, odd settings, and overlapping addresses.
+- Notaries that read 3 to 50 KB a second, and one that resumed through 100,000 editions.
+
+I didn't try a real power failure, or a container's memory limit, which also counts the sockets.
