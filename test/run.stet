@@ -27,23 +27,36 @@ pub fn server_command(port: net.Port, options: [Text]) -> exec.Command {
   exec.any_program(program, ["--listen", "127.0.0.1:{port}"] + options)
 }
 
-pub fn start_server(port: net.Port, memory: Setting = "1G", options: [Text] = []) -> exec.Child {
+pub fn start_server(
+  port: net.Port,
+  memory: Setting = "1G",
+  options: [Text] = [],
+  max_files: Int? = none,
+) -> exec.Child {
   command = server_command(port, options)
   variables = [
     exec.EnvVar { name: "TOKENS", value: "registry:{token}" },
     exec.EnvVar { name: "STET_MEMORY", value: memory },
   ]
+  var limits = List<exec.ResourceLimit>()
+  if max_files is some(n) {
+    limits.push(exec.ResourceLimit { resource: :files, soft: n, hard: n })
+  }
+
   :started(server) = exec.start(command, exec.Start {
     output: :pipe,
     error: :inherit,
     settings: variables,
+    limits,
   }) else panic("the server didn't start")
 
   if Exec.stream(server, :output)?.next() is none { panic("the server didn't start") }
   server
 }
 
-fn registry_option(port: net.Port) -> List<Text> { ["--listen-registry", "127.0.0.1:{port + 1}"] }
+pub fn registry_option(port: net.Port) -> List<Text> {
+  ["--listen-registry", "127.0.0.1:{port + 1}"]
+}
 
 pub fn stop_server(take server: exec.Child) {
   if exec.stop(server, :term, 10s) is not :exited(0) { panic("the server didn't stop cleanly") }
@@ -66,7 +79,8 @@ pub fn with_registry<E>(port: net.Port, talk: fn(edit listener.Connection) fails
 // Connects from the nth of this machine's addresses.
 fn connect_from(n: Int, port: net.Port) -> net.Conn {
   :ok(socket) = Sockets.open(:ipv4) else panic("there's no socket to be had")
-  if Sockets.bind(socket, net.any_host("127.0.0.{n + 1}"), 0) is not :done { panic("can't bind") }
+  host = net.any_host("127.0.{n / 250}.{n % 250 + 1}")
+  if Sockets.bind(socket, host, 0) is not :done { panic("can't bind") }
   if Sockets.connect(socket, "127.0.0.1", port) is not :connected { panic("can't connect") }
   socket
 }
@@ -180,7 +194,7 @@ fn fill_up(port: net.Port, held: Int = 0) -> Int {
 }
 
 // Holds connections open, each from its own address, until the server turns one away.
-fn fill_from_own_addresses(port: net.Port) -> List<net.Conn> {
+pub fn fill_from_own_addresses(port: net.Port) -> List<net.Conn> {
   var held = List<net.Conn>()
   loop {
     socket = connect_from(held.size, port)
@@ -350,7 +364,7 @@ pub fn append_every_shape(edit registry: listener.Connection) {
 }
 
 // Each record has a new parcel, with the longest name.
-fn append_largest(edit registry: listener.Connection, count: Int) {
+pub fn append_largest(edit registry: listener.Connection, count: Int) {
   records = List.filled_by(count, _ => {
     concat([codec.hex(Random.bytes(32)), " ", Random.bytes((8 << 20) / count - 65)])
   })
