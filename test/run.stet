@@ -27,30 +27,31 @@ pub fn server_command(port: net.Port, options: [Text]) -> exec.Command {
   exec.any_program(program, ["--listen", "127.0.0.1:{port}"] + options)
 }
 
-pub fn start_server(
+pub fn start_server(port: net.Port, memory: Setting = "1G", options: [Text] = []) -> exec.Child {
+  try_to_start(port, memory, options, [], :inherit) else panic("the server didn't start")
+}
+
+// Returns none if the server exits without listening.
+pub fn try_to_start(
   port: net.Port,
-  memory: Setting = "1G",
-  options: [Text] = [],
-  max_files: Int? = none,
-) -> exec.Child {
+  memory: Setting,
+  options: [Text],
+  take limits: List<exec.ResourceLimit>,
+  take log: exec.Stdio,
+) -> exec.Child? {
   command = server_command(port, options)
   variables = [
     exec.EnvVar { name: "TOKENS", value: "registry:{token}" },
     exec.EnvVar { name: "STET_MEMORY", value: memory },
   ]
-  var limits = List<exec.ResourceLimit>()
-  if max_files is some(n) {
-    limits.push(exec.ResourceLimit { resource: :files, soft: n, hard: n })
-  }
-
   :started(server) = exec.start(command, exec.Start {
     output: :pipe,
-    error: :inherit,
+    error: log,
     settings: variables,
     limits,
-  }) else panic("the server didn't start")
+  }) else panic("the server can't be run")
 
-  if Exec.stream(server, :output)?.next() is none { panic("the server didn't start") }
+  if Exec.stream(server, :output)?.next() is none { return none }
   server
 }
 
@@ -77,7 +78,7 @@ pub fn with_registry<E>(port: net.Port, talk: fn(edit listener.Connection) fails
 }
 
 // Connects from the nth of this machine's addresses.
-fn connect_from(n: Int, port: net.Port) -> net.Conn {
+pub fn connect_from(n: Int, port: net.Port) -> net.Conn {
   :ok(socket) = Sockets.open(:ipv4) else panic("there's no socket to be had")
   host = net.any_host("127.0.{n / 250}.{n % 250 + 1}")
   if Sockets.bind(socket, host, 0) is not :done { panic("can't bind") }
