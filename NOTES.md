@@ -32,8 +32,8 @@
 4. I can check that a newer edition extends mine, and what I verified under mine still counts.
 5. An append is published whole or not at all, and one that was acknowledged is never lost.
 6. Only the registry can append.
-7. However many notaries are connected, and whatever they send, the registry can connect to its own
-   address and publish.
+7. Within the limits that README.md gives, the registry can connect to its own address and publish,
+   however many notaries are connected and whatever they send.
 8. A server that's told of an edition never serves or appends to a register that lacks it.
 9. A history that ends in `END` has every block of my parcels in that range, once and in order, and
    no other, whenever they were appended.

@@ -11,6 +11,7 @@ import server/config
 import server/listener
 import server/saved_state
 import server/saved_state_disk
+import ./open_files
 import ./published { Published }
 import ./publishing
 import ./register { database }
@@ -84,6 +85,10 @@ fn main() {
   }
 
   with saved_state.Store = saved_state_disk.open_in(database, data) {
-    database.upkeep().run(() => run_listeners(options, tokens))
+    with open_files.Callers = open_files.CallerCount.new() {
+      database.upkeep().run(() => {
+        tasks.cancel_when(() => run_listeners(options, tokens), open_files.watch)
+      })
+    }
   }
 }

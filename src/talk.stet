@@ -6,6 +6,7 @@ import server/auth_throttle
 import server/config
 import server/listener
 import ./knowledge { Knowledge }
+import ./open_files
 import ./protocol { Refusal, Request }
 import ./publishing { Publisher }
 import ./reading
@@ -46,7 +47,7 @@ fn memory_charge(memory_limit: Int) -> Int {
 
 fn common_options() -> listener.Options {
   listener.Options {
-    files_per_connection: 0,
+    files_per_connection: open_files.files_left_per_caller,
     memory_per_connection: runtime.read(:memory_limit).map(memory_charge) else memory_per_caller,
     request_read_timeout: 2m,
     shutdown_timeout: 4s,
@@ -93,6 +94,7 @@ pub fn handle_connection(
   claim before auth_throttle.verify_token_text(_, _, _) { entrance is not :public }
   claim before publishing.Publisher.append(_, _, _, _) { entrance is not :public }
 
+  _counted = open_files.Callers.add()
   var caller = Caller {}
   loop {
     invariant caller.publisher is none or publishing.sign_in returned _
