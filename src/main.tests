@@ -1200,6 +1200,53 @@ test "a range keeps its rules with a limit, and a malformed limit is refused" {
   })
 }
 
+// ## Appends behind a refused one
+
+const edition_14 = "EDITION 14 b80a389d149a3439\n"
+const edition_15 = "EDITION 15 a484b4b7b3b4d8e9\n"
+const edition_16 = "EDITION 16 af268aaa30859961\n"
+const block_15 = "BLOCK 15 12\n8/2 mortgage\n"
+
+const upper_nodes =
+  "NODE 1 6 8f482384ac85b4b5\nNODE 2 2 edb7ed0fb38f735f\nNODE 3 0 776be3638f3080ad\n"
+
+fn grant_and_mortgage(after: Int) -> Text {
+  "APPEND {after} 1\n9\n8/2 grant\nAPPEND {after + 1} 1\n12\n8/2 mortgage\n"
+}
+
+// Runs a server that has published edition 16, which the connection "reader" has confirmed.
+fn with_mortgage(scenario: fn()) {
+  with_plan(() => {
+    expect append_records(13, ["7/1 lease"]) == edition_14
+    sign_in("clerk")
+    expect send("clerk", grant_and_mortgage(14)) == "{edition_15}{edition_16}"
+    expect send("reader", "CONFIRM {edition_16}") == "OK\n"
+    scenario()
+  })
+}
+
+test "a mortgage isn't published behind a grant that was stale" {
+  with_plan(() => {
+    sign_in("clerk")
+    expect append_records(13, ["7/1 lease"]) == edition_14
+    expect_final_refusal("clerk", grant_and_mortgage(13), "stale")
+    expect send("notary", "LATEST\n") == edition_14
+
+    sign_in("again")
+    expect send("again", grant_and_mortgage(14)) == "{edition_15}{edition_16}"
+    expect send("reader", "CONFIRM {edition_16}HISTORY 0 16 8/2\n")
+      == "OK\nNODE 0 15 23cfea453832b0e1\n{upper_nodes}BLOCK 14 9\n8/2 grant\n{block_15}END\n"
+  })
+}
+
+test "a clerk gets to read stale, even with the largest append behind it" {
+  with_mortgage(() => {
+    plans = "APPEND 16 8\n{"1048576\n{plan}\n".repeat(8)}"
+    expect_final_refusal("clerk", "APPEND 15 1\n12\n8/2 mortgage\n{plans}", "stale")
+    expect send("reader", "LATEST\n") == edition_16
+  })
+}
+
 // ## A folder from before histories
 
 // The last server without histories wrote this, by appending the first six deeds. The files that
