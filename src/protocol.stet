@@ -46,6 +46,8 @@ pub table Refusal | is_final: Bool {
 }
 
 pub fn parse_request(line: [u8]) -> Request {
+  claim if fails Refusal(refusal) { refusal.is_final }
+
   text = line.utf8() else fail Refusal.syntax
   words = text.words().list()
   match words {

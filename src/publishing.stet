@@ -41,6 +41,7 @@ pub fn Publisher.append(
   claim before try_to_save(_, _) { try_to_save never called or last try_to_save returned none }
 
   claim if succeeds { saved_state.Database.change returned _ }
+  claim if fails Refusal(refusal) { refusal.is_final }
 
   // It returns the edition that came of adding the records that were read, at the length named.
   claim if succeeds {

@@ -94,10 +94,14 @@ pub fn handle_connection(
   claim before auth_throttle.verify_token_text(_, _, _) { entrance is not :public }
   claim before publishing.Publisher.append(_, _, _, _) { entrance is not :public }
 
+  // Once an append has been refused, for any reason, nothing more is acted on.
+  claim before Caller.respond(_, _, _, _, _) { no_append_was_refused() }
+
   _counted = open_files.Callers.add()
   var caller = Caller {}
   loop {
     invariant caller.publisher is none or publishing.sign_in returned _
+    invariant no_append_was_refused()
 
     connection.mark_idle()  // A shutdown doesn't wait for a connection that is between requests.
     line = connection.read_line(protocol.max_line_size)
@@ -117,6 +121,12 @@ pub fn handle_connection(
   }
 }
 
+// A line that can't be parsed may have been meant as an append too.
+spec fn no_append_was_refused() -> Bool {
+  protocol.parse_request never failed
+    and every Caller.respond(_, _, request, _, _) failed _ { request is not :append(_, _) }
+}
+
 fn Caller.respond(
   edit self,
   edit connection: listener.Connection,
@@ -124,6 +134,8 @@ fn Caller.respond(
   entrance: Entrance,
   tokens: config.Tokens,
 ) {
+  claim if request is :append(_, _) and fails Refusal(refusal) { refusal.is_final }
+
   match request {
     :latest => connection.send(protocol.edition_line(reading.latest_edition()))
     :root(length) => connection.send(protocol.edition_line(reading.find_edition(length)))
