@@ -41,6 +41,7 @@
     once and in order. It's skipped just when it's over my limit.
 11. With 256 MiB or more, the registry's largest append fits, whatever the notaries hold. The first
     question above is about where that ends.
+12. Once an append of mine is refused, nothing that I sent behind it on that connection is published.
 
 ## Other rules
 
@@ -52,7 +53,8 @@
   It must then reconnect and confirm less, and is sent some nodes again.
 - A record may be empty, and may hold any bytes.
 - After `ERR down` or no reply, an append may or may not have been published. Send it again: `stale`
-  means that it, or someone else's, got there first, and fetching those blocks shows which.
+  means that it, or someone else's, got there first, and fetching those blocks on a new connection
+  shows which.
 - Downloads and histories take turns, and a new caller joins them at once, so none waits for
   another's to end. That includes a fetch that skips every block.
 - A form feed doesn't end a record's first word, so a `HISTORY` line that has one gets `syntax`,

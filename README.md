@@ -214,9 +214,10 @@ Over 100,000 such requests may be refused as `scattered`. To need fewer, leave o
 edition if you have checked its last block, or the block after that. If that's still too many, leave
 out other earlier editions or runs, and you'll be sent some nodes again.
 
-A refusal is `ERR` and a word. After one of the first five, the server closes the connection. A
-connection that begins as HTTP, TLS or STUN does is closed with no reply, since a web page can make
-a browser send those.
+A refusal is `ERR` and a word. After one of the first six, the server closes the connection, and acts
+on nothing that was sent behind it. So if an append is refused, none that follows it on that
+connection is published. A connection that begins as HTTP, TLS or STUN does is closed with no reply,
+since a web page can make a browser send those.
 
 | Word | Why |
 |-|-|
@@ -316,6 +317,7 @@ change that the program can make:
 
 **Appending** (src/main.stet, src/talk.stet and src/publishing.stet): apart from indexing an older
 folder, only an append changes the register, and only after a token was accepted on that connection.
+Once an append is refused, or a line can't be parsed, nothing later on that connection is acted on.
 With `--listen-registry`, a public connection never has a token checked, and never appends. That
 each connection is rightly marked as public or not is only tested.
 

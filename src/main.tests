@@ -246,8 +246,8 @@ test "a server without tokens lets nobody append" {
 
 test "an append that is repeated, or that skips ahead, adds nothing" {
   with_five_records(() => {
-    expect send("registry", append_request(each(3, 6), "dogwood elm")) == "ERR stale\n"
-    expect send("registry", "LATEST\n") == edition_5
+    expect_final_refusal("registry", append_request(each(3, 6), "dogwood elm"), "stale")
+    expect send("notary", "LATEST\n") == edition_5
   })
 }
 

@@ -30,14 +30,14 @@ pub type Request =
   | append(after: Length, count: RecordCount)
 
 // The word after ERR. If a refusal is final, the connection closes, since what follows on it may
-// be a record's bytes or another protocol, and mustn't run as requests.
+// be a record's bytes or another protocol, or may rely on an append that wasn't made.
 pub table Refusal | is_final: Bool {
   syntax          | true   // It isn't a request, or a number is out of range.
   denied          | true   // The token is wrong or isn't taken here, or an append had none.
   large           | true   // An append is over a limit.
   busy            | true   // The server has no room for the caller just now.
   down            | true   // The disk failed or is full. An append may or may not have been saved.
-  stale           | false  // An append names a length that isn't the latest.
+  stale           | true   // An append names a length that isn't the latest.
   unpublished     | false  // No edition has that length.
   older           | false  // The caller has already confirmed a longer edition.
   diverged        | false  // The edition of that length has another root.
