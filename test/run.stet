@@ -96,7 +96,7 @@ fn expect_close(edit connection: listener.Connection) {
   panic("the connection is still open")
 }
 
-fn append_records(edit connection: listener.Connection, after: Int, records: [List<u8>]) {
+pub fn append_records(edit connection: listener.Connection, after: Int, records: [List<u8>]) {
   var request = concat(["APPEND {after} {records.size}\n"])
   for record in records { request.extend(concat(["{record.size}\n", record, "\n"])) }
 
