@@ -42,36 +42,45 @@ fn wait_for_replies() {
 }
 
 // This is the slowest shape of the largest append.
-fn check_prompt_append(port: net.Port) {
+fn check_prompt_append(port: net.Port, after: Int) {
   records = List.filled_by(3_000, _ => Random.bytes(2_796))
   began = Clock.monotonic()
-  run.with_registry(port + 1, registry => run.append_records(edit registry, length, records))
+  run.with_registry(port + 1, registry => run.append_records(edit registry, after, records))
   if Clock.monotonic() - began >= 10s { panic("the append took 10 seconds or more") }
 }
 
-fn check_crowd(port: net.Port, memory: Setting, place_count: Int, request: Str) {
+// The register starts with these records, and the requests are shared out among the notaries.
+fn check_crowd(
+  port: net.Port,
+  memory: Setting,
+  place_count: Int,
+  records: [List<u8>],
+  requests: [Text],
+) {
   limit = exec.ResourceLimit { resource: :files, soft: 20_000, hard: 20_000 }
-  server = run.try_to_start(port, memory, run.registry_option(port), [limit], :inherit)
-    else panic("the server didn't start")
+  options = run.registry_option(port) + ["--data", "data-{Random.below(1 << 48)}"]
+  server =
+    run.try_to_start(port, memory, options, [limit], :inherit) else panic("the server didn't start")
 
-  records = List.filled_by(length, i => "deed {i}".into_bytes())
   run.with_registry(port + 1, registry => run.append_records(edit registry, 0, records))
   notaries = run.fill_from_own_addresses(port)
   if notaries.size < place_count { panic("the notaries have lost places") }
   for socket in notaries {
     var connection = listener.wrap_outgoing(socket.id(), 60s), caller = Notary.new()
-    run.move_to(edit caller, edit connection, length)
+    run.move_to(edit caller, edit connection, records.size)
   }
 
   with Replies = ReplyCount {} {
     tasks.cancel_when(
       () => {
         wait_for_replies()
-        check_prompt_append(port)
+        check_prompt_append(port, records.size)
         wait_for_replies()
       },
-      () => tasks.each_index(notaries.size, i => keep_asking(notaries[i], request) catch _ {
-        if not tasks.is_canceled() { panic("a notary was cut off") }
+      () => tasks.each_index(notaries.size, i => {
+        keep_asking(notaries[i], requests[i % requests.size]) catch _ {
+          if not tasks.is_canceled() { panic("a notary was cut off") }
+        }
       }),
     )
   }
@@ -81,6 +90,23 @@ fn check_crowd(port: net.Port, memory: Setting, place_count: Int, request: Str) 
 
 fn main() {
   port = settings.port("PORT") else panic("PORT isn't set")
-  absent_parcels = List.filled_by(240, i => "{100 + i}").join(" ")
-  check_crowd(port, "4G", 486, "HISTORY 0 {length} {absent_parcels}\n")
+  deeds = List.filled_by(length, i => "deed {i}".into_bytes())
+  empty_history = "HISTORY 0 {length} {List.filled_by(240, i => "{100 + i}").join(" ")}\n"
+  check_crowd(port, "4G", 486, deeds, [empty_history])
+
+  // Each kind of request that a notary can make, by itself and then among the others.
+  requests: List<Text> = [
+    empty_history,
+    "HISTORY 0 {length} deed\n",
+    "FETCH 0 {length}\n",
+    "FETCH 0 1\n",
+    "FETCH 0 7 0\n",
+    "{"LATEST\nROOT {length}\nEXTEND {length}\n".repeat(50)}FETCH 7 1\n",
+    "{List.filled_by(100, i => "CONFIRM BLOCKS {200 - 2 * i} 1\n").join("")}FETCH 7 1\n",
+  ]
+
+  plans_and_deeds = List.filled(7, "x".repeat(1 << 20).into_bytes()) + deeds[7..]
+  for request in requests { check_crowd(port, "12G", 1_510, plans_and_deeds, [request]) }
+
+  check_crowd(port, "12G", 1_510, plans_and_deeds, requests)
 }
