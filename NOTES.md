@@ -32,8 +32,8 @@
 4. I can check that a newer edition extends mine, and what I verified under mine still counts.
 5. An append is published whole or not at all, and one that was acknowledged is never lost.
 6. Only the registry can append.
-7. Within the limits that README.md gives, the registry can connect to its own address and publish,
-   however many notaries are connected and whatever they send.
+7. Within the limits that README.md gives, the registry can connect to its own address and publish
+   promptly, however many notaries are connected and whatever they send.
 8. A server that's told of an edition never serves or appends to a register that lacks it.
 9. A history that ends in `END` has every block of my parcels in that range, once and in order, and
    no other, whenever they were appended.
@@ -57,10 +57,14 @@
   shows which.
 - Downloads and histories take turns, and a new caller joins them at once, so none waits for
   another's to end. That includes a fetch that skips every block.
+- Notaries give way to an append and to the store's upkeep, for up to 20 ms at a time. They never
+  wait for a clerk or another notary whose line is slow.
+- At most 8 reads of the register are under way for each address, so a stalled disk holds up all of
+  its callers.
 - A form feed doesn't end a record's first word, so a `HISTORY` line that has one gets `syntax`,
   though other requests take it for a space.
 - A connection is closed after a minute of silence, or if a request takes over two minutes to arrive.
-  On the registry's own address only the silence counts, since busy notaries can make an append slow.
+  On the registry's own address only the silence counts.
 - A line that isn't a request, such as `AUTH` with no token, gets `syntax` on the public address too.
 - Anyone who can reach the registry's address can take its two places, with or without a token.
 - A shutdown cuts off a download that lasts more than a few seconds longer. The caller resumes it.

@@ -88,7 +88,7 @@ fn search(parcels: [Parcel], range: Span) -> Found {
       }
   }
 
-  store.read_state(database.state(), register => {
+  turns.read(register => {
     if range.end > register.indexed { fail Refusal.down }  // See upgrading.stet.
     register.find_blocks(parcels, range, blocks_per_search)
   })
@@ -148,10 +148,7 @@ fn next_listed_batch(known: Knowledge, previous: Block?, blocks: [Block], start:
       }
   }
 
-  store.read_state(
-    database.state(),
-    register => read_listed_batch(register, known, previous, blocks, start),
-  )
+  turns.read(register => read_listed_batch(register, known, previous, blocks, start))
 }
 
 // What the reply has for the blocks between two positions in the list: each one's chosen nodes,

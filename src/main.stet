@@ -4,6 +4,7 @@
 // README.md describes the protocol. TOKENS lists those who may append, as name:token,name:token.
 import cli
 import net
+import semaphore
 import settings
 import system
 import tasks
@@ -11,11 +12,14 @@ import server/config
 import server/listener
 import server/saved_state
 import server/saved_state_disk
+import server/store
+import ./callers
 import ./open_files
 import ./published { Published }
 import ./publishing
 import ./register { database }
 import ./talk { Entrance }
+import ./turns
 import ./upgrading
 
 // Apart from indexing its older records, nothing changes the register but an append, which `talk`
@@ -27,6 +31,9 @@ claim never uses saved_state.Database.change except [
 
 claim never uses register.Register.append except [publishing.Publisher.append]
 claim never uses publishing.Publisher.append except [talk.handle_connection]
+
+// No caller reads the register out of turn, which could keep the registry waiting.
+claim never uses store.read_state except [turns.read, published.require_all]
 
 // Only `run_listeners` opens a port or serves a caller, so its claims cover the whole program.
 claim never uses network except [run_listeners]
@@ -43,15 +50,18 @@ data Options {
 Options is cli.Cli { published as "--published LENGTH:ROOT" }
 
 fn run_listener(address: net.Address, entrance: Entrance, tokens: config.Tokens) {
-  has_listened = listener.serve(
-    address.host,
-    address.port,
-    entrance.options(),
-    port => Console.line("{entrance.announcement} {address.line_with_port(port)}"),
-    connection => talk.handle_connection(edit connection, entrance, tokens),
-    talk.send_goodbye,
-  )
-  if not has_listened { tasks.quit(1) }
+  // Each address has a line of its own, so the registry never waits in the notaries'.
+  with turns.Line = semaphore.Semaphore.new(1), turns.Load = turns.Work.new() {
+    has_listened = listener.serve(
+      address.host,
+      address.port,
+      entrance.options(),
+      port => Console.line("{entrance.announcement} {address.line_with_port(port)}"),
+      connection => talk.handle_connection(edit connection, entrance, tokens),
+      talk.send_goodbye,
+    )
+    if not has_listened { tasks.quit(1) }
+  }
 }
 
 fn run_listeners(options: Options, tokens: config.Tokens) {
@@ -85,7 +95,7 @@ fn main() {
   }
 
   with saved_state.Store = saved_state_disk.open_in(database, data) {
-    with open_files.Callers = open_files.CallerCount.new() {
+    with callers.Callers = callers.CallerCount.new() {
       database.upkeep().run(() => {
         tasks.cancel_when(() => run_listeners(options, tokens), open_files.watch)
       })

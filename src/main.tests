@@ -415,7 +415,6 @@ test "tries on the public address don't count against the registry, and tries on
   })
 }
 
-// An append is read in turns with the notaries' requests, so enough of those can make it this slow.
 test "an append on the registry's address isn't cut off for being slow, but only for silence" {
   with_both_addresses(() => {
     sign_in("registry")
@@ -1244,6 +1243,36 @@ test "a clerk gets to read stale, even with the largest append behind it" {
     plans = "APPEND 16 8\n{"1048576\n{plan}\n".repeat(8)}"
     expect_final_refusal("clerk", "APPEND 15 1\n12\n8/2 mortgage\n{plans}", "stale")
     expect send("reader", "LATEST\n") == edition_16
+  })
+}
+
+// ## Slow lines
+
+test "a clerk who pauses in the middle of a record holds up no notary" {
+  with_mortgage(() => {
+    expect write_bytes("clerk", "APPEND 16 1\n13\n8/2 dis", 1s).end is :gave_up
+    expect write_bytes("reader", "FETCH 15 1\n", 1s).bytes()
+      == "NODE 0 14 88c4f9b3203ad0b7\n{upper_nodes}{block_15}END\n"
+
+    wait(2s)
+    expect send("clerk", "charge\n") == "EDITION 17 04cde4be8a10dbcd\n"
+  })
+}
+
+// There are more of them than the reads that can be under way at once.
+test "notaries who stop reading or writing hold up neither another notary nor the registry" {
+  with_plan(() => {
+    unfinished = each("FETCH 11 1\n", "HISTORY 0 13 7/1\n", "LATEST\n".repeat(4_000), "FETCH 1")
+    var stalled = List<net.Conn>()
+    for _ in 0..12 {
+      socket = net.connect("127.0.0.1", 8090)
+      expect Net.write(socket, "CONFIRM {edition_13}{unfinished}") is :sent
+      stalled.push(socket)
+    }
+
+    wait(5s)
+    expect write_bytes("notary", "FETCH 12 1\n", 1s).bytes() == "{block_12}END\n"
+    expect write_bytes("registry", "APPEND 13 1\n9\n7/1 lease\n", 1s).bytes() == edition_14
   })
 }
 

@@ -2,26 +2,10 @@
 // grows. So the callers may take a quarter of the limit, and the rest is the register's.
 import runtime
 import tasks
+import ./callers { Callers }
 
 // A listener counts each caller as its socket and this many more files, though it opens none.
 pub const files_left_per_caller = 3
-
-pub shared port Callers = CallerCount { add, remove, size }
-
-pub type CallerCount { count: Int = 0 }
-
-// A caller is counted until this is dropped.
-pub unique type Counted {} cleanup Callers.remove()
-
-pub fn CallerCount.new() -> CallerCount { CallerCount {} }
-
-pub fn CallerCount.add(edit self) -> Counted {
-  @count += 1
-  Counted {}
-}
-
-fn CallerCount.remove(edit self) { @count -= 1 }
-fn CallerCount.size(self) -> Int { @count }
 
 // Says so in the log as soon as the register has outgrown its share, and every hour after that.
 pub fn watch() {

@@ -2,13 +2,13 @@
 // reply agree with each other whatever is appended between them.
 import server/listener
 import server/saved_state
-import server/store
 import ./knowledge { Knowledge }
 import ./parcel { Parcel }
 import ./protocol { Limit, Refusal }
-import ./register { database, Edition, Found, Register }
+import ./register { Edition, Found, Register }
 import ./spans { Span }
 import ./tree { Block, Length, Node }
+import ./turns
 
 part history, skipping
 
@@ -17,13 +17,10 @@ const batch_size = 64 << 10
 
 // ## Editions
 
-pub fn latest_edition() -> Edition {
-  store.read_state(database.state(), register => register.latest())
-}
+pub fn latest_edition() -> Edition { turns.read(register => register.latest()) }
 
 pub fn find_edition(length: Length) -> Edition {
-  store.read_state(database.state(), register => register.edition(length))
-    else fail Refusal.unpublished
+  turns.read(register => register.edition(length)) else fail Refusal.unpublished
 }
 
 // Just the chosen nodes, and then the root that the stored tree gives that length.
@@ -42,7 +39,7 @@ pub fn extension(known: Knowledge, length: Length) -> List<u8> {
     }
   }
 
-  store.read_state(database.state(), register => read_extension(register, known, length))
+  turns.read(register => read_extension(register, known, length))
 }
 
 fn read_extension(register: Register, known: Knowledge, length: Length) -> List<u8> {
@@ -129,7 +126,7 @@ fn next_batch(known: Knowledge, limit: Limit, previous: Block?, rest: Span) -> R
       }
   }
 
-  store.read_state(database.state(), register => read_batch(register, known, limit, previous, rest))
+  turns.read(register => read_batch(register, known, limit, previous, rest))
 }
 
 // `last_sent` is from an earlier batch if this one skipped all of its blocks.

@@ -5,11 +5,13 @@ import runtime
 import server/auth_throttle
 import server/config
 import server/listener
+import ./callers { Callers }
 import ./knowledge { Knowledge }
 import ./open_files
 import ./protocol { Refusal, Request }
 import ./publishing { Publisher }
 import ./reading
+import ./turns
 
 // A full set of spans, a batch with the largest record, and the buffers were measured at 3.7 MiB.
 const memory_per_caller = 4 << 20
@@ -72,7 +74,7 @@ pub fn Entrance.options(self) -> listener.Options {
     max_connections: 2,
     // So the registry isn't taken for a notary at the same IP address, whose turns it would share.
     behind_proxy: true,
-    // Busy notaries slow the registry down, which mustn't get it turned away or cut off.
+    // However busy the server is, the registry mustn't be turned away or cut off.
     accept_queue_timeout: forever,
     request_read_timeout: none,
   }
@@ -97,7 +99,7 @@ pub fn handle_connection(
   // Once an append has been refused, for any reason, nothing more is acted on.
   claim before Caller.respond(_, _, _, _, _) { no_append_was_refused() }
 
-  _counted = open_files.Callers.add()
+  _counted = Callers.add()
   var caller = Caller {}
   loop {
     invariant caller.publisher is none or publishing.sign_in returned _
@@ -105,6 +107,7 @@ pub fn handle_connection(
 
     connection.mark_idle()  // A shutdown doesn't wait for a connection that is between requests.
     line = connection.read_line(protocol.max_line_size)
+    turns.wait(edit connection)
     caller.respond(edit connection, protocol.parse_request(line), entrance, tokens) catch e {
       refusal: Refusal = match e {
         listener.EndReason(reason) => fail reason

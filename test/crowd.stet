@@ -11,13 +11,13 @@ import ./run
 
 const length = 3_000
 
-// How many replies the notaries have had.
-shared port Replies = ReplyCount { add, size }
+// How many bytes of replies the notaries have had.
+shared port Replies = ByteCount { add, size }
 
-type ReplyCount { count: Int = 0 }
+type ByteCount { count: Int = 0 }
 
-fn ReplyCount.add(edit self, count: Int) { @count += count }
-fn ReplyCount.size(self) -> Int { @count }
+fn ByteCount.add(edit self, count: Int) { @count += count }
+fn ByteCount.size(self) -> Int { @count }
 
 // Keeps 20 of these waiting until it's canceled. The reply to each has to end in END.
 fn keep_asking(socket: net.Conn, request: Str) {
@@ -26,7 +26,7 @@ fn keep_asking(socket: net.Conn, request: Str) {
   loop {
     bytes = tail + connection.read_some(64 << 10)
     count = bytes.utf8_lossy().count("END\n")
-    Replies.add(count)
+    Replies.add(bytes.size - tail.size)
     connection.send(request.repeat(count))
     tail = copy bytes.last_items(3)
   }
@@ -70,7 +70,7 @@ fn check_crowd(
     run.move_to(edit caller, edit connection, records.size)
   }
 
-  with Replies = ReplyCount {} {
+  with Replies = ByteCount {} {
     tasks.cancel_when(
       () => {
         wait_for_replies()
@@ -100,7 +100,7 @@ fn main() {
     "HISTORY 0 {length} deed\n",
     "FETCH 0 {length}\n",
     "FETCH 0 1\n",
-    "FETCH 0 7 0\n",
+    "FETCH 0 2 0\n",
     "{"LATEST\nROOT {length}\nEXTEND {length}\n".repeat(50)}FETCH 7 1\n",
     "{List.filled_by(100, i => "CONFIRM BLOCKS {200 - 2 * i} 1\n").join("")}FETCH 7 1\n",
   ]
