@@ -129,8 +129,8 @@ with a parcel of its own. Every other place was taken by a caller that held all 
 Beyond 80 million records, give the server 384 MiB or more. Nothing over 90 million was measured.
 
 **Data.** A folder with no data starts an empty register, so set `DATA_THERE=1` after the first run,
-and the server will refuse that. Keep backups, since a damaged file stops the server from starting,
-or stops the reads that meet it and in the end all appends.
+and the server will refuse that. Keep backups, as described below, since a damaged file stops the
+server from starting, or stops the reads that meet it and in the end all appends.
 
 **A folder from before histories.** The first start indexes its records by parcel before it listens,
 and if it's killed, the next goes on from there. The earlier server refuses the folder after that,
@@ -152,6 +152,56 @@ To recover from a refusal:
 2. Send the lost appends again, in order, with the same records and the same lengths. Each should
    give the root that it gave before.
 3. Restart with the option, on the usual addresses.
+
+## Backups
+
+**Never copy the folder of a running server.** The store replaces its files as it goes, so such a
+copy is often refused as damaged, even though `cp` reported no error and smaller copies worked.
+
+These steps are for bash, and go on from the example above. **To take a backup,** note the latest
+edition in a new folder. With `--listen-registry`, have `ask` use that address, which has room.
+
+    mkdir backup && ask 'LATEST\n' | sed 's/EDITION //; s/ /:/' > backup/edition
+
+Stop the server, by Ctrl-C or SIGTERM, and **wait until it has exited.** Then copy all of its folder,
+and note each file's checksum:
+
+    mkdir backup/data && cp -a data/. backup/data &&
+      find data -type f -exec sha256sum {} + > backup/sums && sync
+
+Start the server again, and keep the folder `backup` on another machine.
+
+**To check that a copy is whole,** wherever and whenever you like, compare it with those checksums.
+This prints `whole` only if every file is there, just as the server left it:
+
+    (cd backup && sha256sum --quiet --check sums) && echo whole
+
+The original may already have been damaged, so try the copy too. A server changes the folder that
+it opens, so **never start one on the backup itself.** This should print `listening on`:
+
+    mkdir trial && cp -a backup/data/. trial &&
+      DATA_THERE=1 tmp/main --listen 127.0.0.1:9100 --data trial --published "$(< backup/edition)"
+
+From another shell, have it read each record of that edition. This should print `END`. It doesn't
+read all of the tree or the parcels' index, so it can miss damage that the original had there.
+
+    IFS=: read length root < backup/edition
+    (exec 3<>/dev/tcp/127.0.0.1/9100
+      printf "CONFIRM EDITION $length $root\nFETCH 0 $length 0\n" >&3; grep -m1 -E '^E' <&3)
+
+Then stop that server, and remove `trial`.
+
+**To restore a backup,** stop the server, and move any folder `data` out of the way. Never copy a
+backup over it. This prints `restored` if the new folder is whole:
+
+    mkdir data && cp -a backup/data/. data && sha256sum --quiet --check backup/sums && sync &&
+      echo restored
+
+Start the server with your usual options, and with **the last edition that the registry knows it
+published,** which may be later than the backup's. If it's refused, see "Data that's behind", above.
+
+    DATA_THERE=1 TOKENS=registry:choose-a-long-secret \
+      tmp/main --listen 127.0.0.1:9000 --data data --published 8:2fc80d309f8994f2
 
 ## The tree
 
@@ -342,6 +392,7 @@ removes an entry from the index, or gives a root to any length but the one that 
   a short history (test/million.stet).
 - Reading `--published`, and a refused start's exit status, its message and that it leaves the register
   as it was, on generated backups and restores.
+- That the steps under Backups run as shown, on the built program (test/backup.sh).
 - That a wrong token is refused, and that a token never reaches a reply, the log or the disk.
 - That one of several racing appends wins, and that an append is whole or absent, and kept once it's
   acknowledged, through crashes, power failures and a bad disk.
