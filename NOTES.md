@@ -6,8 +6,6 @@
   about 88 million records it can leave no room for the largest append in 256 MiB, even with one
   place fewer. So the rule isn't kept there. The places are chosen for 80 million, and README.md
   asks for more memory beyond that. Is that enough, or should the promise name a larger memory?
-- **Should a server with under 256 MiB have fewer places too?** It's promised nothing, so it keeps
-  its 8, though 256 MiB has 6.
 - **Who may read, and who may append?** The spec names no accounts. Anyone who can reach the port
   may read the whole register, and only a holder of a token may append.
 - **Is a forged block in scope?** No. The spec asks for ordinary checksums, and roots are not signed.
@@ -64,12 +62,14 @@
 - A form feed doesn't end a record's first word, so a `HISTORY` line that has one gets `syntax`,
   though other requests take it for a space.
 - A connection is closed after a minute of silence, or if a request takes over two minutes to arrive.
-  On the registry's own address only the silence counts.
+  The registry's own address has no such limit on a request. But while both of its places are taken,
+  a new caller there can displace an append that brings under 16 KB a minute, which gets `busy`.
 - A line that isn't a request, such as `AUTH` with no token, gets `syntax` on the public address too.
 - Anyone who can reach the registry's address can take its two places, with or without a token.
 - A shutdown cuts off a download that lasts more than a few seconds longer. The caller resumes it.
 - If `--published` is given more than once, the data has to have each of those editions.
 - A start that `--published` refuses still opens the store. So on a folder with no data it leaves an
   empty register, which `DATA_THERE=1` accepts from then on. With `DATA_THERE=1` it creates nothing.
-- Data that's too damaged to open exits with 4, with or without `--published`.
+- Data that's too damaged to open exits with 4, with or without `--published`. But a log that's cut
+  far back exits with 2.
 - Tokens are read at startup, so withdrawing one takes a restart.

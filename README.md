@@ -94,9 +94,30 @@ the same register, and an append there still needs a token. The public address t
 prints `listening on ADDRESS` and `registry listening on ADDRESS`, or exits with 1 if it can't have
 both.
 
-Both addresses share one core, so busy notaries slow an append down, and the registry should allow
-for that. The largest took 8 seconds among 102 who downloaded flat out, and a minute among 1,510 who
-sent the costliest confirmations.
+Both addresses share one core, so the notaries take turns and give way to an append. On the
+registry's address the largest takes under 10 seconds, from connecting to its `EDITION` line, however
+many notaries there are and whatever they send. Among 1,510 who asked for histories flat out, it took
+0.2 s. The slowest measured was 1.8 s, among 2,987 who downloaded from 42 million records that
+weren't cached. Nobody waits for a clerk or a notary whose line is slow.
+
+**Open files.** The server keeps all of the register's files open, and each caller takes one more.
+So **callers get at most a quarter of the hard limit** (`ulimit -Hn`), and one without a place gets
+`busy`. A limit of 1,024 gives at most 192 places in all, and 4,096 gives 960. The rest is for the
+register, which needs **a limit of 512, plus 48 for each GB of records, plus 16 for each million:**
+
+| Records | 10,000 | A million | 10 million | 50 million | 80 million |
+|-|-|-|-|-|-|
+| Of 200 bytes each | 513 | 538 | 768 | 1,792 | 2,560 |
+| Of 10 KB each | 517 | 1,008 | 5,472 | 25,312 | 40,192 |
+| Of 1 MiB each | 1,016 | 50,860 | 503,989 | 2,517,895 | 4,028,324 |
+
+That's for 256 MiB, and a server with more memory needs fewer. With 8 GiB, 21,000 plans of 1 MiB
+fitted in a limit of 1,024. It's worked out from registers of up to 22 GB and 80 million records.
+
+Once the server has three quarters of its limit open for anything but its callers, it logs `the
+limit of N open files is too low for this register`, at startup or when it gets there, and then
+hourly. Raise the limit and restart, since appends may get `down` from then on. With a limit that's
+lower still, it logs that it has reached the limit on open files, and exits with 1.
 
 **Memory.** `STET_MEMORY=1G` sets the server's limit, which is otherwise the container's or the
 machine's. It takes as many callers as leave room for the largest append: 6 with 256 MiB, one more
@@ -402,7 +423,11 @@ removes an entry from the index, or gives a root to any length but the one that 
   So is that an append which is short of memory is tried again, and refused in the end. Memory with
   tens of millions of records is only measured by hand.
 - That the registry can publish on its own address while notaries hold every place, with all the
-  memory that they can or with the core kept busy, also on the built program.
+  memory that they can or with the core kept busy, also on the built program. So is that it takes
+  under 10 seconds among 1,510, for each kind of request (test/crowd.stet).
+- That a slow clerk or notary holds nobody up.
+- The callers' share of open files, appends among idle notaries and a flood with a low limit, and the
+  warning in the log (test/files.stet). The limit that a large register needs is measured by hand.
 
 The register is on disk, and the server uses one core. Its measured speed is under Histories, above.
 
@@ -417,6 +442,8 @@ The register is on disk, and the server uses one core. Its measured speed is und
 | upgrading | Indexing an older folder at startup |
 | protocol | Requests and replies on the wire |
 | reading, history, publishing | The notaries' requests, and the registry's |
+| turns | The line in which callers wait, and give way to an append |
+| open_files, callers | The callers' share of open files, and how many callers there are |
 | published | The edition that the data must have at startup |
 | resuming, checking, scattering, skipping | Only proofs, about a caller that resumes, one that checks a block, one that gets scattered blocks, and a fetch with a limit |
 | talk, main | One connection's loop, and starting up |
