@@ -24,11 +24,10 @@ fn keep_asking(socket: net.Conn, request: Str) {
   var connection = listener.wrap_outgoing(socket.id(), 5m), tail = List<u8>()
   connection.send(request.repeat(20))
   loop {
-    bytes = tail + connection.read_some(64 << 10)
-    count = bytes.utf8_lossy().count("END\n")
-    Replies.add(bytes.size - tail.size)
-    connection.send(request.repeat(count))
-    tail = copy bytes.last_items(3)
+    bytes = connection.read_some(64 << 10)
+    Replies.add(bytes.size)
+    tail = tail.last_items(3) + bytes  // An END can be split between two reads.
+    connection.send(request.repeat(tail.utf8_lossy().count("END\n")))
   }
 }
 
