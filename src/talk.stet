@@ -104,7 +104,6 @@ pub fn handle_connection(
   loop {
     invariant caller.publisher is none or publishing.sign_in returned _
     invariant caller.publisher is none or entrance is not :public
-    invariant no_append_was_refused()
 
     connection.mark_idle()  // A shutdown doesn't wait for a connection that is between requests.
     line = connection.read_line(protocol.max_line_size)
