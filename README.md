@@ -97,8 +97,9 @@ both.
 Both addresses share one core, so the notaries take turns and give way to an append. On the
 registry's address the largest takes under 10 seconds, from connecting to its `EDITION` line, however
 many notaries there are and whatever they send. Among 1,510 who asked for histories flat out, it took
-0.2 s. The slowest measured was 1.8 s, among 2,987 who downloaded from 42 million records that
-weren't cached. Nobody waits for a clerk or a notary whose line is slow.
+0.2 s. Among 2,987 it took up to 1 s while they sent a byte at a time, and up to 2 s while they
+downloaded from 42 million records that weren't cached.
+Nobody waits for a clerk or a notary whose line is slow.
 
 **Open files.** The server keeps all of the register's files open, and each caller takes one more.
 So **callers get at most a quarter of the hard limit** (`ulimit -Hn`), and one without a place gets

@@ -135,6 +135,18 @@ test "a request has two minutes to arrive, however steadily it comes" {
   })
 }
 
+test "a line that comes in pieces has the same limits on its time and its size" {
+  with_server(() => {
+    for piece in ["LA", "TE", "ST"] { expect write_bytes("notary", piece, 39s).end is :gave_up }
+
+    match each(1_024, 1_025, 0) {
+      1_024 => expect send("notary", "{" ".repeat(1_018)}\r\n") == empty_edition
+      1_025 => expect_final_refusal("notary", "{" ".repeat(1_019)}\n", "syntax")
+      else => expect write_bytes("notary", " ", 5s).is_closed()
+    }
+  })
+}
+
 // ## Appending
 
 test "each published length keeps its root, through appends and a power failure" {
@@ -667,6 +679,9 @@ fn publish(after: Int, length: Int, padding: Size = 0) {
 fn Notary.ask(edit self, connection: Str, requests: Str) {
   expected = @reply_count + requests.count("\n")
   @receive(write_bytes(connection, requests, 10s).bytes())
+
+  // That stops at a silence of 100 ms, which a slow read and then one pause can add up to.
+  if @reply_count < expected { @receive(write_bytes(connection, "", 20ms).bytes()) }
   expect @reply_count == expected
 }
 

@@ -106,8 +106,7 @@ pub fn handle_connection(
     invariant caller.publisher is none or entrance is not :public
 
     connection.mark_idle()  // A shutdown doesn't wait for a connection that is between requests.
-    line = connection.read_line(protocol.max_line_size)
-    turns.wait(edit connection)
+    line = turns.read_request(edit connection)
     caller.respond(edit connection, protocol.parse_request(line), entrance, tokens) catch e {
       refusal: Refusal = match e {
         listener.EndReason(reason) => fail reason

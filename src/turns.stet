@@ -10,6 +10,7 @@ import server/listener
 import server/marks
 import server/store
 import ./callers { Callers }
+import ./protocol
 import ./register { database, Register }
 
 // The callers together work for about this long, and then pause until the core is free.
@@ -46,8 +47,22 @@ fn Work.has_room(self) -> Bool { @read_count < max_reads }
 fn Work.is_pause_due(self, now: MonotonicTime) -> Bool { now - @resumed >= time_between_pauses }
 fn Work.resume(edit self, now: MonotonicTime) { @resumed = now }
 
-// Call this before any work on a request. The replies to earlier ones don't wait with it.
-pub fn wait(edit connection: listener.Connection) {
+// Returns a request's line, when it's this caller's turn. Each piece of the line takes a turn too,
+// or enough callers could keep the core busy by sending a byte at a time.
+pub fn read_request(edit connection: listener.Connection) -> List<u8> {
+  while connection.buffered_size() <= protocol.max_line_size
+      and not connection.buffered().has('\n') {
+    if connection.buffered_size() > 0 { wait(edit connection) }
+    connection.fill_buffer()
+  }
+
+  line = connection.read_line(protocol.max_line_size)
+  wait(edit connection)
+  line
+}
+
+// The replies to the caller's earlier requests don't wait with it.
+fn wait(edit connection: listener.Connection) {
   if not has_to_wait() { return }
   connection.flush()
   wait_in_line()
