@@ -2,10 +2,6 @@
 
 ## Open questions about the spec
 
-- **How large a register does rule 11 cover?** The store's own memory grows with the register, and at
-  about 88 million records it can leave no room for the largest append in 256 MiB, even with one
-  place fewer. So the rule isn't kept there. The places are chosen for 80 million, and README.md
-  asks for more memory beyond that. Is that enough, or should the promise name a larger memory?
 - **Who may read, and who may append?** The spec names no accounts. Anyone who can reach the port
   may read the whole register, and only a holder of a token may append.
 - **Is a forged block in scope?** No. The spec asks for ordinary checksums, and roots are not signed.
@@ -37,8 +33,8 @@
    no other, whenever they were appended.
 10. In a fetch's reply that ends in `END`, each block of my range is either sent or named as skipped,
     once and in order. It's skipped just when it's over my limit.
-11. With 256 MiB or more, the registry's largest append fits, whatever the notaries hold. The first
-    question above is about where that ends.
+11. With 256 MiB or more and up to 50 million records, the registry's largest append fits, whatever
+    the notaries hold. With 512 MiB, that holds up to 80 million.
 12. Once an append of mine is refused, nothing that I sent behind it on that connection is published.
 
 ## Other rules

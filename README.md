@@ -113,7 +113,7 @@ register, which needs **a limit of 512, plus 48 for each GB of records, plus 16 
 | Of 1 MiB each | 1,016 | 50,860 | 503,989 | 2,517,895 | 4,028,324 |
 
 That's for 256 MiB, and a server with more memory needs fewer. With 8 GiB, 21,000 plans of 1 MiB
-fitted in a limit of 1,024. It's worked out from registers of up to 22 GB and 80 million records.
+fitted in a limit of 1,024. It's worked out from registers of up to 24 GB and 81 million records.
 
 Once the server has three quarters of its limit open for anything but its callers, it logs `the
 limit of N open files is too low for this register`, at startup or when it gets there, and then
@@ -122,7 +122,8 @@ lower still, it logs that it has reached the limit on open files, and exits with
 
 **Memory.** `STET_MEMORY=1G` sets the server's limit, which is otherwise the container's or the
 machine's. It takes as many callers as leave room for the largest append: 6 with 256 MiB, one more
-for each further 6 MiB up to 304 MiB, and from there one more for each 8 MiB.
+for each further 6 MiB up to 304 MiB, and from there one more for each 8 MiB. A low limit on open
+files can make that fewer.
 
 | Memory | 256 MiB | 304 MiB | 512 MiB | 1 GiB |
 |-|-|-|-|-|
@@ -134,21 +135,19 @@ With under 256 MiB it takes up to 8 in all, and a large append may not fit. If m
 while an append is being stored, the server tries it again, up to 100 times and a tenth of a second
 apart, and then answers `down`. Any other request that runs out can end its connection with no reply.
 
-With 256 MiB or more, and up to 80 million records, the largest append fits whatever the notaries
-hold. That rests on a measurement by hand, on a register that grew from 80 million records, each
-with a parcel of its own. Every other place was taken by a caller that held all it could:
+The store takes more memory as the register grows. Whatever the notaries hold, the largest append
+fits in **256 MiB up to 50 million records, and in 512 MiB up to 80 million.** That rests on
+measurements by hand. Each register grew from empty with no restart, each record was on a new parcel
+of 64 bytes, and every 25th append was of 8 MiB. Every other place was held by a caller that had
+confirmed 100,000 separate blocks and read plans slowly.
 
-| Memory | Places in all | Appends of 8 MiB | Refused | Records at the first refusal |
+| Memory | Places in all | Grown to | Appends of 8 MiB | Refused |
 |-|-|-|-|-|
-| 256 MiB | 8, as before | 378 | 1 | under 84 million |
-| 256 MiB | 7 | 726 | 6 | 85 million |
-| **256 MiB** | **6** | **1,745** | **3** | **88 million** |
-| 256 MiB | 5 | 823 | 2 | 88 million |
-| **304 MiB** | **14** | **921** | **0** | |
-| **384 MiB** | **24** | **1,109** | **0** | |
+| 256 MiB | 6 | 51 million records | 694 | 0 |
+| 512 MiB | 40 | 81 million records | 1,102 | 0 |
 
-**256 MiB isn't enough for a larger register,** since the store itself takes more memory as it grows.
-Beyond 80 million records, give the server 384 MiB or more. Nothing over 90 million was measured.
+With 256 MiB, appends have been refused from 66 million records. Nothing larger than the table's
+81 million was measured in this way.
 
 **Data.** A folder with no data starts an empty register, so set `DATA_THERE=1` after the first run,
 and the server will refuse that. Keep backups, as described below, since a damaged file stops the

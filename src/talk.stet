@@ -19,7 +19,7 @@ const memory_per_caller = 4 << 20
 // The largest append takes about 40 MiB, the store's cache 32 MiB, and the program itself 17 MiB.
 const reserved_memory = 96 << 20
 
-// From this much memory up, the largest append always has to fit.
+// From this much memory up, the largest append has to fit, with up to 50 million records.
 const promised_memory = 256 << 20
 
 // A server with less takes this many callers anyway, and a large append may then not fit.
@@ -36,7 +36,7 @@ fn place_count(memory_limit: Int) -> Int {
 
   // With tens of millions of records, the store needs more than its reserve. From 304 MiB there's
   // room for that anyway, as callers hold less than they're counted at. These two numbers were
-  // measured by hand, as README.md describes.
+  // measured by hand, and README.md says how large a register they cover.
   min(usual, 6 + (memory_limit - promised_memory) / (6 << 20))
 }
 
