@@ -1371,3 +1371,87 @@ test "a damaged older folder still opens, and a history that would reach the dam
     },
   )
 }
+
+// ## The register at editions 17 and 19
+
+const edition_17 = "EDITION 17 04cde4be8a10dbcd\n"
+const edition_19 = "EDITION 19 495a75fdb648a58e\n"
+
+fn with_discharge(scenario: fn()) {
+  with_mortgage(() => {
+    expect append_records(16, ["8/2 discharge"]) == edition_17
+    scenario()
+  })
+}
+
+fn with_nineteen_deeds(scenario: fn()) {
+  with_discharge(() => {
+    expect append_records(17, ["9/4 grant", "9/4\r"]) == edition_19
+    scenario()
+  })
+}
+
+test "an edition is called unpublished or diverged before older, and the caller keeps its own" {
+  with_discharge(() => {
+    expect send("newcomer", "CONFIRM {edition_17}") == "OK\n"
+    expect send("newcomer", "EXTEND 12\n") == "ERR unpublished\n"
+    expect send("newcomer", "CONFIRM EDITION 13 04cde4be8a10dbcd\n") == "ERR diverged\n"
+    expect send("newcomer", "CONFIRM {edition_13}") == "ERR older\n"
+    expect send("newcomer", "FETCH 16 1\n") == "BLOCK 16 13\n8/2 discharge\nEND\n"
+  })
+}
+
+test "a caller that closes its sending side is answered for each whole line, and no other" {
+  with_discharge(() => {
+    socket = net.connect("127.0.0.1", 8090)
+    expect Net.write(socket, "ROOT 013\nLATEST\nLATEST") is :sent
+    Net.shutdown(socket)
+
+    var connection = listener.wrap_outgoing(socket.id(), 10s)
+    replies = "{edition_13}{edition_17}"
+    expect connection.read_exact(replies.size) == replies.bytes
+    expect connection.read_some(100) fails :closed
+  })
+}
+
+test "a wrong token closes even a connection that has signed in" {
+  with_discharge(() => {
+    sign_in("newcomer")
+    expect_final_refusal("newcomer", "AUTH wrong\nAPPEND 17 1\n9\n9/4 grant\n", "denied")
+    expect send("other", "LATEST\n") == edition_17
+  })
+}
+
+test "an append that is both too large and stale is called large" {
+  with_discharge(() => {
+    sign_in("newcomer")
+    expect_final_refusal("newcomer", "APPEND 16 1\n1048577\n", "large")
+  })
+}
+
+test "lines and records may end in CR LF, and a record keeps a CR of its own" {
+  with_discharge(() => {
+    expect send("newcomer", "AUTH {token}\r\n") == "OK\n"
+    expect send("newcomer", "APPEND 17 2\r\n9\r\n9/4 grant\r\n4\r\n9/4\r\r\n") == edition_19
+  })
+}
+
+test "a history has a plan whole, and a record whose parcel ends at a carriage return" {
+  with_nineteen_deeds(() => {
+    expect send("newcomer", "CONFIRM {edition_19}") == "OK\n"
+    expect send("newcomer", "HISTORY 11 8 9/4 7/1\n")
+      == "NODE 0 10 14bb7e3eb2b10f72\nNODE 1 4 272524725395ad23\nNODE 2 3 acc6923514fdd728\n"
+        + "NODE 3 0 776be3638f3080ad\n{block_11}"
+        + "NODE 0 12 ef46db3751d8e999\nNODE 1 7 4f7fcd46933b3b62\nBLOCK 13 9\n7/1 lease\n"
+        + "NODE 0 16 7f438f9696e5e426\nBLOCK 17 9\n9/4 grant\nBLOCK 18 4\n9/4\r\nEND\n"
+  })
+}
+
+test "a confirmed block still counts in a reply that skips it" {
+  with_nineteen_deeds(() => {
+    expect send("newcomer", "CONFIRM {edition_19}CONFIRM BLOCKS 11 1\n") == "OK\nOK\n"
+    expect send("newcomer", "FETCH 10 4 9\n")
+      == "{block_10}{skipped_plan}NODE 0 13 a017a76783c565ec\nNODE 1 7 4f7fcd46933b3b62\n"
+        + "{block_12}BLOCK 13 9\n7/1 lease\nEND\n"
+  })
+}
