@@ -10,58 +10,59 @@ import server/scenarios {
 }
 import /test/earlier
 import /test/notary { Notary }
+import ./scenes/helpers/calls {
+  append, append_request, expect_final_refusal, is_closed_within, send, sign_in, try_token,
+}
+import ./scenes/helpers/folders { back_up, damage_on_disk, refused_start, restart_on, start_on }
 
 with scenarios
 
 const empty_edition = "EDITION 0 91df0c78c3e912c9\n"
 const edition_3 = "EDITION 3 73d44bd11f94ccc1\n"  // ash birch cedar
 const edition_5 = "EDITION 5 cc32adc719456d9c\n"  // and dogwood elm
-const token = "a-token-for-these-tests"
 
-// Runs a server that has just this token.
-fn with_token(secret: Str, scenario: fn()) {
-  scenarios.run(
-    main,
-    settings: ["--listen", "127.0.0.1:8090", "TOKENS=registry:{secret}"],
-    scenario,
-  )
+pub const token = "a-token-for-these-tests"
+pub const public_port: net.Port = 8090
+pub const registry_port: net.Port = 7000
+
+pub const listen_option = "--listen 127.0.0.1:{public_port}"
+pub const registry_option = "--listen-registry 127.0.0.1:{registry_port}"
+
+fn settings_for(secret: Str?, options: Str) -> List<Text> {
+  var all = "{listen_option} {options}".words().map(word => copy word)
+  if secret is some(text) { all.push("TOKENS=registry:{text}") }
+  all
 }
 
-fn with_server(scenario: fn()) { with_token(token, scenario) }
-
-// Sends text on the named connection, which stays open, and returns the reply.
-fn send(connection: Str, text: Str) -> Text {
-  write_bytes(connection, text, 10s).bytes().utf8_lossy()
+// Runs a server that has just this token, or none.
+pub fn with_server(secret: Str? = token, options: Str = "", scenario: fn()) {
+  scenarios.run(main, settings: settings_for(secret, options), scenario)
 }
 
-fn sign_in(connection: Str) { expect send(connection, "AUTH {token}\n") == "OK\n" }
-
-// Each word is a record.
-fn append_request(after: Int, words: Str) -> Text {
-  records = words.words().map(word => "{word.size}\n{word}\n")
-  "APPEND {after} {records.size}\n{records.join("")}"
+// Runs a server with both addresses. The connection "registry" goes to the second.
+pub fn with_both_addresses(secret: Str = token, scenario: fn()) {
+  with_server(secret, registry_option, () => {
+    connect_to("registry", registry_port)
+    scenario()
+  })
 }
 
-// Appends on the connection "registry", and returns the reply.
-fn append_records(after: Int, records: [Text]) -> Text {
-  lines = records.map(record => "{record.size}\n{record}\n")
-  send("registry", "APPEND {after} {records.size}\n{lines.join("")}")
+// Runs the usual server, on a machine where any other command runs `program`.
+pub fn with_other_program(program: concurrent fn() -> u8, scenario: fn()) {
+  scenarios.run(main, settings: settings_for(token, ""), other_programs: _ => program(), scenario)
 }
+
+// The scenario starts the server itself.
+pub fn with_no_server_yet(scenario: fn()) { scenarios.run(main, autostart: false, scenario) }
 
 // Runs a server that has published editions 3 and 5, on the connection "registry".
 fn with_five_records(scenario: fn()) {
   with_server(() => {
     sign_in("registry")
-    expect send("registry", append_request(0, "ash birch cedar")) == edition_3
-    expect send("registry", append_request(3, "dogwood elm")) == edition_5
+    expect append(0, ["ash", "birch", "cedar"]) == edition_3
+    expect append(3, ["dogwood", "elm"]) == edition_5
     scenario()
   })
-}
-
-fn expect_final_refusal(connection: Str, request: Str, word: Str) {
-  reply = write_bytes(connection, "{request}LATEST\n", 10s)
-  expect reply.bytes() == "ERR {word}\n"
-  expect reply.is_closed()
 }
 
 // ## Connections
@@ -89,7 +90,7 @@ test "a shutdown doesn't wait for an idle caller" {
 test "a web page's request is closed with no reply, and the lines after it aren't run" {
   with_server(() => {
     start_line = each("GET / HTTP/1.1", "POST /form HTTP/1.1")
-    requests = "{start_line}\r\nAUTH {token}\n{append_request(0, "fir")}"
+    requests = "{start_line}\r\nAUTH {token}\n{append_request(0, ["fir"])}"
     reply = write_bytes("browser", requests, 10s)
     expect reply.bytes().is_empty() and reply.is_closed()
     expect send("notary", "LATEST\n") == empty_edition
@@ -97,13 +98,6 @@ test "a web page's request is closed with no reply, and the lines after it aren'
 }
 
 // ## Time limits
-
-// Listens for this long, in which the server mustn't say anything.
-fn is_closed_within(connection: Str, time: Duration) -> Bool {
-  reply = write_bytes(connection, "", time)
-  expect reply.bytes().is_empty()
-  reply.is_closed()
-}
 
 test "a connection is closed after a minute of silence, between requests or within one" {
   with_server(() => {
@@ -161,16 +155,16 @@ test "each published length keeps its root, through appends and a power failure"
 
 test "only a caller that has signed in can append" {
   with_five_records(() => {
-    expect_final_refusal("stranger", append_request(5, "fir"), "denied")
-    expect_final_refusal("guesser", "AUTH {token}x\n{append_request(5, "fir")}", "denied")
+    expect_final_refusal("stranger", append_request(5, ["fir"]), "denied")
+    expect_final_refusal("guesser", "AUTH {token}x\n{append_request(5, ["fir"])}", "denied")
     expect send("notary", "LATEST\n") == edition_5
   })
 }
 
 fn expect_sign_in_with(secret: Str) {
-  with_token(secret, () => {
+  with_server(secret, () => {
     expect send("registry", "AUTH {secret}\n") == "OK\n"
-    expect send("registry", append_request(0, "ash birch cedar")) == edition_3
+    expect append(0, ["ash", "birch", "cedar"]) == edition_3
   })
 }
 
@@ -179,7 +173,7 @@ test "a token can be several words" { expect_sign_in_with("correct horse battery
 test "a token can fill its line" { expect_sign_in_with("x".repeat(1_019)) }
 
 test "every word and space in a token counts" {
-  with_token("correct horse", () => {
+  with_server("correct horse", () => {
     attempt = each("correct", "horse", "correcthorse", "correct  horse", "correct horse x")
     expect_final_refusal("guesser", "AUTH {attempt}\n", "denied")
   })
@@ -204,15 +198,6 @@ test "a token signs in, whatever characters it has" (
   })
 
   expect_sign_in_with("{Char(first)}{middle.join("")}{Char(last)}")
-}
-
-// Tries a token on a new connection from this address, and returns the reply's line.
-fn try_token(address: Str, attempt: Str, port: net.Port = 8090) -> Text {
-  fake_net.at(address)
-  socket = net.connect("127.0.0.1", port)
-  var connection = listener.wrap_outgoing(socket.id(), 10s)
-  connection.send("AUTH {attempt}\n")
-  connection.read_line(100).utf8_lossy()
 }
 
 test "a public address gets 30 tries at a short token, and can't lock out a long one" {
@@ -241,7 +226,7 @@ test "a token never reaches a reply, the log or the disk" {
     expect_final_refusal("longer", "AUTH {token}x\n", "denied")
     expect_final_refusal("misspelled", "AUHT {token}\n", "syntax")
     set_disk_fault(:full)
-    expect_final_refusal("registry", append_request(5, "fir"), "down")
+    expect_final_refusal("registry", append_request(5, ["fir"]), "down")
 
     // The first of each pair shows that the search would find it.
     log = scenarios.server_log(0).join("\n")
@@ -251,14 +236,12 @@ test "a token never reaches a reply, the log or the disk" {
 }
 
 test "a server without tokens lets nobody append" {
-  scenarios.run(main, settings: ["--listen", "127.0.0.1:8090"], () => {
-    expect_final_refusal("registry", "AUTH {token}\n", "denied")
-  })
+  with_server(secret: none, () => { expect_final_refusal("registry", "AUTH {token}\n", "denied") })
 }
 
 test "an append that is repeated, or that skips ahead, adds nothing" {
   with_five_records(() => {
-    expect_final_refusal("registry", append_request(each(3, 6), "dogwood elm"), "stale")
+    expect_final_refusal("registry", append_request(each(3, 6), ["dogwood", "elm"]), "stale")
     expect send("notary", "LATEST\n") == edition_5
   })
 }
@@ -284,7 +267,7 @@ test "of several appends at once after one length, just one is published" {
     clerks = ["ann", "bo", "cy"]
     for clerk in clerks { sign_in(clerk) }
 
-    replies = simulate(only: [], () => tasks.map(clerks, it => send(it, append_request(5, it))))
+    replies = simulate(only: [], () => tasks.map(clerks, it => send(it, append_request(5, [it]))))
     latest = send("notary", "LATEST\n")
     expect latest.starts_with("EDITION 6 ")
     expect replies.sorted() == [latest, "ERR stale\n", "ERR stale\n"]
@@ -294,24 +277,24 @@ test "of several appends at once after one length, just one is published" {
 test "an append that can't be saved isn't published" {
   with_five_records(() => {
     set_disk_fault(:full)
-    expect_final_refusal("registry", append_request(5, "fir"), "down")
+    expect_final_refusal("registry", append_request(5, ["fir"]), "down")
     expect send("notary", "LATEST\n") == edition_5
 
     set_disk_fault(:ok)
     sign_in("clerk")
-    expect send("clerk", append_request(5, "fir")).starts_with("EDITION 6 ")
+    expect send("clerk", append_request(5, ["fir"])).starts_with("EDITION 6 ")
   })
 }
 
 test "a retry that overtakes a slow append is only called stale once that append is published" {
   with_five_records(() => {
     set_disk_fault(:slow(3s))
-    expect write_bytes("registry", append_request(5, "fir"), 500ms).end is :gave_up
+    expect write_bytes("registry", append_request(5, ["fir"]), 500ms).end is :gave_up
     close("registry")
     expect send("notary", "LATEST\n") == edition_5
 
     sign_in("clerk")
-    expect send("clerk", append_request(5, "fir")) == "ERR stale\n"
+    expect send("clerk", append_request(5, ["fir"])) == "ERR stale\n"
     expect send("notary", "LATEST\n").starts_with("EDITION 6 ")
   })
 }
@@ -319,8 +302,8 @@ test "a retry that overtakes a slow append is only called stale once that append
 test "whatever fails, an append is whole or absent, and an acknowledged one is kept" {
   with_server(() => {
     sign_in("registry")
-    expect send("registry", append_request(0, "ash birch cedar")) == edition_3
-    reply = simulate(() => send("registry", append_request(3, "dogwood elm")))
+    expect append(0, ["ash", "birch", "cedar"]) == edition_3
+    reply = simulate(() => append(3, ["dogwood", "elm"]))
 
     at_once = send("notary", "LATEST\n")
     expect at_once == edition_5 or (at_once == edition_3 and reply != edition_5)
@@ -330,7 +313,7 @@ test "whatever fails, an append is whole or absent, and an acknowledged one is k
     expect latest == edition_5 or latest == at_once
 
     sign_in("clerk")
-    retry = send("clerk", append_request(3, "dogwood elm"))
+    retry = send("clerk", append_request(3, ["dogwood", "elm"]))
     expect retry == if latest == edition_5 { "ERR stale\n" } else { edition_5 }
     expect send("notary", "ROOT 3\nLATEST\n") == "{edition_3}{edition_5}"
 
@@ -349,17 +332,6 @@ test "whatever fails, an append is whole or absent, and an acknowledged one is k
 
 // ## The registry's own address
 
-const registry_port: net.Port = 7000
-
-// Runs a server with both addresses. The connection "registry" goes to the second.
-fn with_both_addresses(secret: Str = token, scenario: fn()) {
-  addresses = ["--listen", "127.0.0.1:8090", "--listen-registry", "127.0.0.1:7000"]
-  scenarios.run(main, settings: addresses + ["TOKENS=registry:{secret}"], () => {
-    connect_to("registry", registry_port)
-    scenario()
-  })
-}
-
 test "the server announces both addresses, and a shutdown ends both" {
   with_both_addresses(() => {
     sign_in("registry")
@@ -376,7 +348,7 @@ test "the server announces both addresses, and a shutdown ends both" {
 }
 
 test "a server that can't have both addresses announces neither, and exits with 1" {
-  scenarios.run(main, autostart: false, () => {
+  with_no_server_yet(() => {
     scenarios.listen_at("other program", 7001)
     (public, private) = each((8090, 7001), (7001, 7000))
     ended = run_command("--listen 127.0.0.1:{public} --listen-registry 127.0.0.1:{private}")
@@ -403,8 +375,8 @@ test "the registry can have both of its places, wherever it calls from" {
 test "the public address denies even the right token, and the registry's still needs one" {
   with_both_addresses(() => {
     attempt = each(token, "wrong")
-    expect_final_refusal("notary", "AUTH {attempt}\n{append_request(0, "fir")}", "denied")
-    for request in [append_request(0, "fir"), "AUTH wrong\n"] {
+    expect_final_refusal("notary", "AUTH {attempt}\n{append_request(0, ["fir"])}", "denied")
+    for request in [append_request(0, ["fir"]), "AUTH wrong\n"] {
       connect_to("clerk", registry_port)
       expect_final_refusal("clerk", request, "denied")
     }
@@ -441,46 +413,14 @@ test "an append on the registry's address isn't cut off for being slow, but only
 
 // ## Starting on data that may be behind
 
-// Stops the server, and copies its folder.
-fn back_up(folder: Str) {
-  send_sigterm()
-  scenarios.main_host().edit_disk(disk => {
-    for path in disk.files.keys() {
-      name = path.strip_prefix("data/") else continue
-      disk.files["{folder}/{name}"] = copy disk.files[path]
-    }
-  })
-}
-
-fn arguments_for(folder: Str, options: Str) -> Text {
-  "--listen 127.0.0.1:8090 --data {folder} {options}"
-}
-
-// Starts the server again, and returns its latest edition. The connection "registry" is signed in.
-fn restart_on(folder: Str, options: Str = "", port: net.Port = 8090) -> Text {
-  start(arguments_for(folder, options).words().map(word => copy word))
-  connect_to("registry", port)
-  sign_in("registry")
-  send("registry", "LATEST\n")
-}
-
-// Expects the server not to start, and returns its standard error.
-fn refused_start(folder: Str, options: Str) -> Text {
-  if scenarios.program_is_running() { send_sigterm() }
-  server = scenarios.start_command(arguments_for(folder, options))
-  expect server.wait_for_exit(30s) == 2
-  expect server.stdout() == ""
-  server.stderr()
-}
-
 test "a restored backup can't give a second root to an edition that the server is told of" {
   with_server(() => {
     (three, five) = ("--published 3:73d44bd11f94ccc1", "--published 5:cc32adc719456d9c")
     sign_in("registry")
-    expect send("registry", append_request(0, "ash birch cedar")) == edition_3
+    expect append(0, ["ash", "birch", "cedar"]) == edition_3
     back_up("copy")
     expect restart_on("data", three) == edition_3
-    expect send("registry", append_request(3, "dogwood elm")) == edition_5
+    expect append(3, ["dogwood", "elm"]) == edition_5
     expect restart_on("data", three) == edition_5
 
     complaint = refused_start("copy", five)
@@ -488,7 +428,7 @@ test "a restored backup can't give a second root to an edition that the server i
     expect restart_on("copy") == edition_3
 
     other_5 = "EDITION 5 b9682845779072db\n"
-    expect send("registry", append_request(3, "fir gum")) == other_5
+    expect append(3, ["fir", "gum"]) == other_5
     expect refused_start("copy", five).contains("5:b9682845779072db")
     expect restart_on("copy", three) == other_5
 
@@ -514,7 +454,7 @@ test "a log that was cut short is refused too, until the lost append has been se
 
     expect refused_start("data", five).contains("3:73d44bd11f94ccc1")
     expect restart_on("data") == edition_3
-    expect send("registry", append_request(3, "dogwood elm")) == edition_5
+    expect append(3, ["dogwood", "elm"]) == edition_5
     expect restart_on("data", five) == edition_5
   })
 }
@@ -526,16 +466,16 @@ type Appends = List<Append> where it.size <= 3
 
 // Makes the appends, and adds the line of each new edition to `history`.
 fn make_appends(edit history: List<Text>, appends: [Append]) {
-  for append in appends {
-    words = match append {
-      :one_ash => "ash"
-      :one_elm => "elm"
-      :two_ash => "ash ash"
-      :two_elm => "elm elm"
+  for kind in appends {
+    records: List<Text> = match kind {
+      :one_ash => ["ash"]
+      :one_elm => ["elm"]
+      :two_ash => ["ash", "ash"]
+      :two_elm => ["elm", "elm"]
     }
 
     length = history[history.size - 1].words().get(1)?.to_int() else panic("it's no edition")
-    history.push(send("registry", append_request(length, words)))
+    history.push(append(length, records))
   }
 }
 
@@ -563,7 +503,7 @@ test "a server starts just if its data has each edition that it's told of, whate
     var told: List<Text> = [real[choices.0 % real.size]]
     if choices.1 is some(choice) { told.push(real[choice % real.size]) }
     var options = told.map(it => "--published {as_option_value(it)}").join(" ")
-    if has_both_addresses { options += " --listen-registry 127.0.0.1:7000" }
+    if has_both_addresses { options += " {registry_option}" }
 
     latest = restored[restored.size - 1]
     if told.first_where(it => not restored.has(it)) is some(missing) {
@@ -572,7 +512,7 @@ test "a server starts just if its data has each edition that it's told of, whate
 
       expect restart_on("copy") == latest
     } else {
-      port: net.Port = if has_both_addresses { registry_port } else { 8090 }
+      port: net.Port = if has_both_addresses { registry_port } else { public_port }
       expect restart_on("copy", options, port) == latest
     }
   })
@@ -673,7 +613,7 @@ fn record_for(block: Int, padding: Size = 0) -> Text {
 // Appends the blocks between two lengths, on the connection "registry".
 fn publish(after: Int, length: Int, padding: Size = 0) {
   records = List.filled_by(length - after, i => record_for(after + i, padding))
-  expect append_records(after, records).starts_with("EDITION {length} ")
+  expect append(after, records).starts_with("EDITION {length} ")
 }
 
 fn Notary.ask(edit self, connection: Str, requests: Str) {
@@ -860,26 +800,11 @@ test "a download goes on in a newer edition, after the server has lost power" {
   })
 }
 
-// Changes a byte of this text, which has to be in one of the store's table files.
-fn damage_on_disk(text: Str) {
-  scenarios.main_host().edit_disk(disk => {
-    for path in disk.files.keys().filter(it => it.ends_with(".table")) {
-      edit contents = disk.files[path]
-      if contents.find_bytes(text) is some(at) {
-        contents[at] ^= 1
-        return
-      }
-    }
-
-    panic("no table file has that text")
-  })
-}
-
 test "a damaged disk ends a reply between two blocks, and the server goes on" {
   with_server(() => {
     sign_in("registry")
     publish(0, 3_000)
-    expect send("registry", append_request(3_000, "Quixotic-jumble")).starts_with("EDITION")
+    expect append(3_000, ["Quixotic-jumble"]).starts_with("EDITION")
     publish(3_001, 6_000)
     latest = send("registry", "LATEST\n")
     wait(5m)  // The store moves its rows from its log to a table file.
@@ -916,7 +841,7 @@ test "a shutdown gives a download a few seconds, and then cuts it off for the ca
     caller.move_to("before", 9_000)
 
     // This connection stops reading, with most of the reply still to come.
-    socket = net.connect("127.0.0.1", 8090)
+    socket = net.connect("127.0.0.1", public_port)
     var stalled = listener.wrap_outgoing(socket.id(), 10s)
     stalled.send("{caller.resumption()}FETCH 0 9000\n")
     caller.receive(stalled.read_exact(20_000))
@@ -943,7 +868,7 @@ test "a download that stalls holds nobody up, and is still right after an append
     var slow = Notary.new()
     slow.move_to("slow", 13)
 
-    socket = net.connect("127.0.0.1", 8090)
+    socket = net.connect("127.0.0.1", public_port)
     var stalled = listener.wrap_outgoing(socket.id(), 10s)
     stalled.send("{slow.resumption()}{each("FETCH 0 13", "HISTORY 0 13 0 1 2 3 4")}\n")
     slow.receive(stalled.read_exact(50_000))
@@ -1029,7 +954,7 @@ const edition_10 = "EDITION 10 90db305b1ab895ac\n"
 fn with_six_deeds(scenario: fn()) {
   with_server(() => {
     sign_in("registry")
-    expect append_records(0, deeds[..6]) == edition_6
+    expect append(0, deeds[..6]) == edition_6
     expect send("notary", "HISTORY 0 6 12/3\n") == "ERR range\n"
     expect send("notary", "CONFIRM {edition_6}") == "OK\n"
     scenario()
@@ -1081,7 +1006,7 @@ test "a history leaves out confirmed nodes, goes on in a newer edition, and outl
     expect send("notary", "CONFIRM BLOCKS 3 1\nHISTORY 0 6 12/3 12/34\n")
       == "OK\n{grant}BLOCK 1 11\n12/34 grant\n{mortgage}END\n"
 
-    expect append_records(6, deeds[6..]) == edition_10
+    expect append(6, deeds[6..]) == edition_10
     expect send("notary", "HISTORY 6 4 12/3\n") == "ERR range\n"
     expect send("notary", "CONFIRM {edition_10}HISTORY 6 4 12/3\n")
       == "OK\nNODE 0 7 2cc1a3b10254d534\n{sale}NODE 0 9 b9f36476eaa09b78\n{discharge}END\n"
@@ -1097,7 +1022,7 @@ test "a history leaves out confirmed nodes, goes on in a newer edition, and outl
 test "a history needs no token on either address" {
   with_both_addresses(() => {
     sign_in("registry")
-    expect append_records(0, deeds) == edition_10
+    expect append(0, deeds) == edition_10
     connect_to("clerk", registry_port)
     for connection in ["notary", "clerk"] { expect_whole_history(connection) }
   })
@@ -1157,9 +1082,9 @@ const edition_13 = "EDITION 13 67bbda898072d914\n"
 fn with_plan(scenario: fn()) {
   with_server(() => {
     sign_in("registry")
-    expect append_records(0, deeds[..6]) == edition_6
-    expect append_records(6, deeds[6..]) == edition_10
-    expect append_records(10, ["7/1 sale", plan, ""]) == edition_13
+    expect append(0, deeds[..6]) == edition_6
+    expect append(6, deeds[6..]) == edition_10
+    expect append(10, ["7/1 sale", plan, ""]) == edition_13
     expect send("notary", "CONFIRM {edition_13}") == "OK\n"
     scenario()
   })
@@ -1225,13 +1150,13 @@ const upper_nodes =
   "NODE 1 6 8f482384ac85b4b5\nNODE 2 2 edb7ed0fb38f735f\nNODE 3 0 776be3638f3080ad\n"
 
 fn grant_and_mortgage(after: Int) -> Text {
-  "APPEND {after} 1\n9\n8/2 grant\nAPPEND {after + 1} 1\n12\n8/2 mortgage\n"
+  append_request(after, ["8/2 grant"]) + append_request(after + 1, ["8/2 mortgage"])
 }
 
 // Runs a server that has published edition 16, which the connection "reader" has confirmed.
 fn with_mortgage(scenario: fn()) {
   with_plan(() => {
-    expect append_records(13, ["7/1 lease"]) == edition_14
+    expect append(13, ["7/1 lease"]) == edition_14
     sign_in("clerk")
     expect send("clerk", grant_and_mortgage(14)) == "{edition_15}{edition_16}"
     expect send("reader", "CONFIRM {edition_16}") == "OK\n"
@@ -1242,7 +1167,7 @@ fn with_mortgage(scenario: fn()) {
 test "a mortgage isn't published behind a grant that was stale" {
   with_plan(() => {
     sign_in("clerk")
-    expect append_records(13, ["7/1 lease"]) == edition_14
+    expect append(13, ["7/1 lease"]) == edition_14
     expect_final_refusal("clerk", grant_and_mortgage(13), "stale")
     expect send("notary", "LATEST\n") == edition_14
 
@@ -1255,8 +1180,8 @@ test "a mortgage isn't published behind a grant that was stale" {
 
 test "a clerk gets to read stale, even with the largest append behind it" {
   with_mortgage(() => {
-    plans = "APPEND 16 8\n{"1048576\n{plan}\n".repeat(8)}"
-    expect_final_refusal("clerk", "APPEND 15 1\n12\n8/2 mortgage\n{plans}", "stale")
+    plans = append_request(16, List.filled(8, plan))
+    expect_final_refusal("clerk", append_request(15, ["8/2 mortgage"]) + plans, "stale")
     expect send("reader", "LATEST\n") == edition_16
   })
 }
@@ -1280,14 +1205,14 @@ test "notaries who stop reading or writing hold up neither another notary nor th
     unfinished = each("FETCH 11 1\n", "HISTORY 0 13 7/1\n", "LATEST\n".repeat(4_000), "FETCH 1")
     var stalled = List<net.Conn>()
     for _ in 0..12 {
-      socket = net.connect("127.0.0.1", 8090)
+      socket = net.connect("127.0.0.1", public_port)
       expect Net.write(socket, "CONFIRM {edition_13}{unfinished}") is :sent
       stalled.push(socket)
     }
 
     wait(5s)
     expect write_bytes("notary", "FETCH 12 1\n", 1s).bytes() == "{block_12}END\n"
-    expect write_bytes("registry", "APPEND 13 1\n9\n7/1 lease\n", 1s).bytes() == edition_14
+    expect write_bytes("registry", append_request(13, ["7/1 lease"]), 1s).bytes() == edition_14
   })
 }
 
@@ -1323,21 +1248,21 @@ test "an older folder is indexed once, by the first start that isn't refused" {
 test "a history has an older folder's records, and those appended since" {
   with_older_folder(() => {
     expect restart_on("older", "--published 6:bb6b47b2917468d3") == edition_6
-    expect append_records(6, deeds[6..]) == edition_10
+    expect append(6, deeds[6..]) == edition_10
     expect_whole_history("notary")
   })
 }
 
 test "whatever fails in the first start, no history is short, and the next start gives it whole" {
   with_older_folder(() => {
-    simulate(() => start(["--listen", "127.0.0.1:8090", "--data", "older"]))
+    simulate(() => start_on("older"))
     reply = send("early", "CONFIRM {edition_6}HISTORY 0 6 12/3\n")
     has_given_up = scenarios.server_log(0).any(it => it.contains("histories are down"))
     expect reply == "OK\n{first_nodes}{grant}NODE 0 2 84062611db60ce37\n{mortgage}END\n"
       or (has_given_up and reply == "OK\nERR down\n")
 
     expect restart_on("older") == edition_6
-    expect append_records(6, deeds[6..]) == edition_10
+    expect append(6, deeds[6..]) == edition_10
     expect_whole_history("notary")
   })
 }
@@ -1352,24 +1277,19 @@ fn run_earlier_server() -> u8 {
 }
 
 test "a damaged older folder still opens, and a history that would reach the damage is refused" {
-  scenarios.run(
-    main,
-    settings: ["--listen", "127.0.0.1:8090", "TOKENS=registry:{token}"],
-    other_programs: _ => run_earlier_server(),
-    () => {
-      send_sigterm()
-      expect run_command("", program: "earlier").exit_code == 0
-      damage_on_disk("xotic-ju")
-      sim.allow_panics(1)  // The store gives up the read by stopping the task that it runs in.
-      expect restart_on("older").starts_with("EDITION 6000 ")
+  with_other_program(run_earlier_server, () => {
+    send_sigterm()
+    expect run_command("", program: "earlier").exit_code == 0
+    damage_on_disk("xotic-ju")
+    sim.allow_panics(1)  // The store gives up the read by stopping the task that it runs in.
+    expect restart_on("older").starts_with("EDITION 6000 ")
 
-      var caller = Notary.new()
-      caller.move_to("notary", 6_000)
-      caller.download("notary", 5_990, 10)
-      caller.trace_parcels("notary", 2_900, 100, [1])
-      expect_final_refusal("notary", "HISTORY 2900 3100 1\n", "down")
-    },
-  )
+    var caller = Notary.new()
+    caller.move_to("notary", 6_000)
+    caller.download("notary", 5_990, 10)
+    caller.trace_parcels("notary", 2_900, 100, [1])
+    expect_final_refusal("notary", "HISTORY 2900 3100 1\n", "down")
+  })
 }
 
 // ## The register at editions 17 and 19
@@ -1379,14 +1299,14 @@ const edition_19 = "EDITION 19 495a75fdb648a58e\n"
 
 fn with_discharge(scenario: fn()) {
   with_mortgage(() => {
-    expect append_records(16, ["8/2 discharge"]) == edition_17
+    expect append(16, ["8/2 discharge"]) == edition_17
     scenario()
   })
 }
 
 fn with_nineteen_deeds(scenario: fn()) {
   with_discharge(() => {
-    expect append_records(17, ["9/4 grant", "9/4\r"]) == edition_19
+    expect append(17, ["9/4 grant", "9/4\r"]) == edition_19
     scenario()
   })
 }
@@ -1403,7 +1323,7 @@ test "an edition is called unpublished or diverged before older, and the caller 
 
 test "a caller that closes its sending side is answered for each whole line, and no other" {
   with_discharge(() => {
-    socket = net.connect("127.0.0.1", 8090)
+    socket = net.connect("127.0.0.1", public_port)
     expect Net.write(socket, "ROOT 013\nLATEST\nLATEST") is :sent
     Net.shutdown(socket)
 
@@ -1417,7 +1337,7 @@ test "a caller that closes its sending side is answered for each whole line, and
 test "a wrong token closes even a connection that has signed in" {
   with_discharge(() => {
     sign_in("newcomer")
-    expect_final_refusal("newcomer", "AUTH wrong\nAPPEND 17 1\n9\n9/4 grant\n", "denied")
+    expect_final_refusal("newcomer", "AUTH wrong\n{append_request(17, ["9/4 grant"])}", "denied")
     expect send("other", "LATEST\n") == edition_17
   })
 }
