@@ -13,13 +13,13 @@ import /test/notary { Notary }
 import ./scenes/helpers/calls {
   append, append_request, expect_final_refusal, is_closed_within, send, sign_in, try_token,
 }
+import ./scenes/helpers/deeds
+import ./scenes/helpers/trees
 import ./scenes/helpers/folders { back_up, damage_on_disk, refused_start, restart_on, start_on }
 
 with scenarios
 
 const empty_edition = "EDITION 0 91df0c78c3e912c9\n"
-const edition_3 = "EDITION 3 73d44bd11f94ccc1\n"  // ash birch cedar
-const edition_5 = "EDITION 5 cc32adc719456d9c\n"  // and dogwood elm
 
 pub const token = "a-token-for-these-tests"
 pub const public_port: net.Port = 8090
@@ -54,16 +54,6 @@ pub fn with_other_program(program: concurrent fn() -> u8, scenario: fn()) {
 
 // The scenario starts the server itself.
 pub fn with_no_server_yet(scenario: fn()) { scenarios.run(main, autostart: false, scenario) }
-
-// Runs a server that has published editions 3 and 5, on the connection "registry".
-fn with_five_records(scenario: fn()) {
-  with_server(() => {
-    sign_in("registry")
-    expect append(0, ["ash", "birch", "cedar"]) == edition_3
-    expect append(3, ["dogwood", "elm"]) == edition_5
-    scenario()
-  })
-}
 
 // ## Connections
 
@@ -121,7 +111,7 @@ test "a request has two minutes to arrive, however steadily it comes" {
     }
 
     if each(true, false) {
-      expect send("registry", "5\ncedar\n") == edition_3
+      expect send("registry", "5\ncedar\n") == trees.edition_3
     } else {
       expect write_bytes("registry", "5\nced", 5s).is_closed()
       expect send("notary", "LATEST\n") == empty_edition
@@ -144,27 +134,28 @@ test "a line that comes in pieces has the same limits on its time and its size" 
 // ## Appending
 
 test "each published length keeps its root, through appends and a power failure" {
-  with_five_records(() => {
+  trees.with_both_editions(() => {
     power_loss()
     start([])
-    expect send("notary", "LATEST\n") == edition_5
-    expect send("notary", "ROOT 0\nROOT 3\nROOT 5\n") == "{empty_edition}{edition_3}{edition_5}"
+    expect send("notary", "LATEST\n") == trees.edition_5
+    expect send("notary", "ROOT 0\nROOT 3\nROOT 5\n")
+      == "{empty_edition}{trees.edition_3}{trees.edition_5}"
     expect send("notary", "ROOT 4\nROOT 6\n") == "ERR unpublished\nERR unpublished\n"
   })
 }
 
 test "only a caller that has signed in can append" {
-  with_five_records(() => {
+  trees.with_both_editions(() => {
     expect_final_refusal("stranger", append_request(5, ["fir"]), "denied")
     expect_final_refusal("guesser", "AUTH {token}x\n{append_request(5, ["fir"])}", "denied")
-    expect send("notary", "LATEST\n") == edition_5
+    expect send("notary", "LATEST\n") == trees.edition_5
   })
 }
 
 fn expect_sign_in_with(secret: Str) {
   with_server(secret, () => {
     expect send("registry", "AUTH {secret}\n") == "OK\n"
-    expect append(0, ["ash", "birch", "cedar"]) == edition_3
+    expect append(0, ["ash", "birch", "cedar"]) == trees.edition_3
   })
 }
 
@@ -221,7 +212,7 @@ test "a local or private address gets any number of tries" {
 }
 
 test "a token never reaches a reply, the log or the disk" {
-  with_five_records(() => {
+  trees.with_both_editions(() => {
     expect_final_refusal("prefix", "AUTH {token[..token.size - 1]}\n", "denied")
     expect_final_refusal("longer", "AUTH {token}x\n", "denied")
     expect_final_refusal("misspelled", "AUHT {token}\n", "syntax")
@@ -240,30 +231,30 @@ test "a server without tokens lets nobody append" {
 }
 
 test "an append that is repeated, or that skips ahead, adds nothing" {
-  with_five_records(() => {
+  trees.with_both_editions(() => {
     expect_final_refusal("registry", append_request(each(3, 6), ["dogwood", "elm"]), "stale")
-    expect send("notary", "LATEST\n") == edition_5
+    expect send("notary", "LATEST\n") == trees.edition_5
   })
 }
 
 test "an append with a bad record adds none of its records" {
-  with_five_records(() => {
+  trees.with_both_editions(() => {
     (record, word) = each(("2\ngum\n", "syntax"), ("gum\n", "syntax"), ("1048577\n", "large"))
     expect_final_refusal("registry", "APPEND 5 2\n3\nfir\n{record}", word)
-    expect send("notary", "LATEST\n") == edition_5
+    expect send("notary", "LATEST\n") == trees.edition_5
   })
 }
 
 test "an append that is cut off adds none of its records" {
-  with_five_records(() => {
+  trees.with_both_editions(() => {
     expect send("registry", "APPEND 5 2\n3\nfir\n3\ngu") == ""
     close("registry")
-    expect send("notary", "LATEST\n") == edition_5
+    expect send("notary", "LATEST\n") == trees.edition_5
   })
 }
 
 test "of several appends at once after one length, just one is published" {
-  with_five_records(() => {
+  trees.with_both_editions(() => {
     clerks = ["ann", "bo", "cy"]
     for clerk in clerks { sign_in(clerk) }
 
@@ -275,10 +266,10 @@ test "of several appends at once after one length, just one is published" {
 }
 
 test "an append that can't be saved isn't published" {
-  with_five_records(() => {
+  trees.with_both_editions(() => {
     set_disk_fault(:full)
     expect_final_refusal("registry", append_request(5, ["fir"]), "down")
-    expect send("notary", "LATEST\n") == edition_5
+    expect send("notary", "LATEST\n") == trees.edition_5
 
     set_disk_fault(:ok)
     sign_in("clerk")
@@ -287,11 +278,11 @@ test "an append that can't be saved isn't published" {
 }
 
 test "a retry that overtakes a slow append is only called stale once that append is published" {
-  with_five_records(() => {
+  trees.with_both_editions(() => {
     set_disk_fault(:slow(3s))
     expect write_bytes("registry", append_request(5, ["fir"]), 500ms).end is :gave_up
     close("registry")
-    expect send("notary", "LATEST\n") == edition_5
+    expect send("notary", "LATEST\n") == trees.edition_5
 
     sign_in("clerk")
     expect send("clerk", append_request(5, ["fir"])) == "ERR stale\n"
@@ -302,20 +293,20 @@ test "a retry that overtakes a slow append is only called stale once that append
 test "whatever fails, an append is whole or absent, and an acknowledged one is kept" {
   with_server(() => {
     sign_in("registry")
-    expect append(0, ["ash", "birch", "cedar"]) == edition_3
+    expect append(0, ["ash", "birch", "cedar"]) == trees.edition_3
     reply = simulate(() => append(3, ["dogwood", "elm"]))
 
     at_once = send("notary", "LATEST\n")
-    expect at_once == edition_5 or (at_once == edition_3 and reply != edition_5)
+    expect at_once == trees.edition_5 or (at_once == trees.edition_3 and reply != trees.edition_5)
 
     wait(30s)  // An append whose connection was lost may still be on its way to the disk.
     latest = send("notary", "LATEST\n")
-    expect latest == edition_5 or latest == at_once
+    expect latest == trees.edition_5 or latest == at_once
 
     sign_in("clerk")
     retry = send("clerk", append_request(3, ["dogwood", "elm"]))
-    expect retry == if latest == edition_5 { "ERR stale\n" } else { edition_5 }
-    expect send("notary", "ROOT 3\nLATEST\n") == "{edition_3}{edition_5}"
+    expect retry == if latest == trees.edition_5 { "ERR stale\n" } else { trees.edition_5 }
+    expect send("notary", "ROOT 3\nLATEST\n") == "{trees.edition_3}{trees.edition_5}"
 
     // The records, their parcels' entries and the nodes are all there too.
     var caller = Notary.new()
@@ -406,7 +397,7 @@ test "an append on the registry's address isn't cut off for being slow, but only
       expect write_bytes("registry", piece, 50s).end is :gave_up
     }
 
-    expect send("registry", "cedar\nAPPEND 3 2\n") == edition_3
+    expect send("registry", "cedar\nAPPEND 3 2\n") == trees.edition_3
     expect is_closed_within("registry", 62s)
   })
 }
@@ -417,15 +408,15 @@ test "a restored backup can't give a second root to an edition that the server i
   with_server(() => {
     (three, five) = ("--published 3:73d44bd11f94ccc1", "--published 5:cc32adc719456d9c")
     sign_in("registry")
-    expect append(0, ["ash", "birch", "cedar"]) == edition_3
+    expect append(0, ["ash", "birch", "cedar"]) == trees.edition_3
     back_up("copy")
-    expect restart_on("data", three) == edition_3
-    expect append(3, ["dogwood", "elm"]) == edition_5
-    expect restart_on("data", three) == edition_5
+    expect restart_on("data", three) == trees.edition_3
+    expect append(3, ["dogwood", "elm"]) == trees.edition_5
+    expect restart_on("data", three) == trees.edition_5
 
     complaint = refused_start("copy", five)
     expect complaint.contains("5:cc32adc719456d9c") and complaint.contains("3:73d44bd11f94ccc1")
-    expect restart_on("copy") == edition_3
+    expect restart_on("copy") == trees.edition_3
 
     other_5 = "EDITION 5 b9682845779072db\n"
     expect append(3, ["fir", "gum"]) == other_5
@@ -436,13 +427,13 @@ test "a restored backup can't give a second root to an edition that the server i
     expect refused_start("data", "--published 4:57eca5aa711d3649").contains("5:cc32adc719456d9c")
     for value in ["5", "5:cc32"] { _ = refused_start("data", "--published {value}") }
 
-    expect restart_on("data", "--published 0:91df0c78c3e912c9") == edition_5
+    expect restart_on("data", "--published 0:91df0c78c3e912c9") == trees.edition_5
     expect restart_on("empty", "--published 0:91df0c78c3e912c9") == empty_edition
   })
 }
 
 test "a log that was cut short is refused too, until the lost append has been sent again" {
-  with_five_records(() => {
+  trees.with_both_editions(() => {
     five = "--published 5:cc32adc719456d9c"
     scenarios.kill()
     scenarios.main_host().edit_disk(disk => {
@@ -453,9 +444,9 @@ test "a log that was cut short is refused too, until the lost append has been se
     })
 
     expect refused_start("data", five).contains("3:73d44bd11f94ccc1")
-    expect restart_on("data") == edition_3
-    expect append(3, ["dogwood", "elm"]) == edition_5
-    expect restart_on("data", five) == edition_5
+    expect restart_on("data") == trees.edition_3
+    expect append(3, ["dogwood", "elm"]) == trees.edition_5
+    expect restart_on("data", five) == trees.edition_5
   })
 }
 
@@ -521,21 +512,21 @@ test "a server starts just if its data has each edition that it's told of, whate
 // ## Editions
 
 test "a newer edition comes with just the nodes after the caller's" {
-  with_five_records(() => {
+  trees.with_both_editions(() => {
     expect send("notary", "EXTEND 0\n") == empty_edition
     expect send("notary", "EXTEND 3\n")
-      == "NODE 1 0 5e94fd16cf48efcb\nNODE 0 2 975d71cfcc09e2b0\n{edition_3}"
-    expect send("notary", "CONFIRM {edition_3}") == "OK\n"
-    expect send("notary", "EXTEND 3\n") == edition_3
+      == "NODE 1 0 5e94fd16cf48efcb\nNODE 0 2 975d71cfcc09e2b0\n{trees.edition_3}"
+    expect send("notary", "CONFIRM {trees.edition_3}") == "OK\n"
+    expect send("notary", "EXTEND 3\n") == trees.edition_3
     expect send("notary", "EXTEND 5\n")
-      == "NODE 0 3 203d543ebb2baeb4\nNODE 0 4 f72c0f0f48c6af92\n{edition_5}"
+      == "NODE 0 3 203d543ebb2baeb4\nNODE 0 4 f72c0f0f48c6af92\n{trees.edition_5}"
   })
 }
 
 test "an edition counts only for the caller that confirms it, and only with the right root" {
-  with_five_records(() => {
-    from_nothing = "NODE 2 0 cdef9c2df4e93120\nNODE 0 4 f72c0f0f48c6af92\n{edition_5}"
-    expect send("other", "CONFIRM {edition_3}") == "OK\n"
+  trees.with_both_editions(() => {
+    from_nothing = "NODE 2 0 cdef9c2df4e93120\nNODE 0 4 f72c0f0f48c6af92\n{trees.edition_5}"
+    expect send("other", "CONFIRM {trees.edition_3}") == "OK\n"
     expect send("notary", "EXTEND 5\n") == from_nothing
     expect send("notary", "CONFIRM EDITION 3 cc32adc719456d9c\n") == "ERR diverged\n"
     expect send("notary", "CONFIRM EDITION 4 cc32adc719456d9c\n") == "ERR unpublished\n"
@@ -544,47 +535,41 @@ test "an edition counts only for the caller that confirms it, and only with the 
 }
 
 test "a caller only moves forward, to a published length" {
-  with_five_records(() => {
+  trees.with_both_editions(() => {
     expect send("notary", "EXTEND 4\nEXTEND 6\n") == "ERR unpublished\nERR unpublished\n"
-    expect send("notary", "CONFIRM {edition_5}CONFIRM {edition_5}") == "OK\nOK\n"
-    expect send("notary", "EXTEND 3\nCONFIRM {edition_3}") == "ERR older\nERR older\n"
+    expect send("notary", "CONFIRM {trees.edition_5}CONFIRM {trees.edition_5}") == "OK\nOK\n"
+    expect send("notary", "EXTEND 3\nCONFIRM {trees.edition_3}") == "ERR older\nERR older\n"
   })
 }
 
 // ## Blocks
 
-const block_0 = "BLOCK 0 3\nash\n"
-const block_1 = "BLOCK 1 5\nbirch\n"
-const block_2 = "BLOCK 2 5\ncedar\n"
-const block_3 = "BLOCK 3 7\ndogwood\n"
-const block_4 = "BLOCK 4 3\nelm\n"
-
 test "each block comes after the nodes that it needs, and no node comes twice in a reply" {
-  with_five_records(() => {
-    expect send("notary", "CONFIRM {edition_5}") == "OK\n"
+  trees.with_both_editions(() => {
+    expect send("notary", "CONFIRM {trees.edition_5}") == "OK\n"
     expect send("notary", "FETCH 0 5\n")
-      == "NODE 0 1 95ee6d5e311abdf6\nNODE 1 1 20a5155cf094bc14\n{block_0}{block_1}"
-        + "NODE 0 3 203d543ebb2baeb4\n{block_2}{block_3}{block_4}END\n"
+      == "NODE 0 1 95ee6d5e311abdf6\nNODE 1 1 20a5155cf094bc14\n{trees.block_0}{trees.block_1}"
+        + "NODE 0 3 203d543ebb2baeb4\n{trees.block_2}{trees.block_3}{trees.block_4}END\n"
   })
 }
 
 test "a later reply leaves out nodes only once they are confirmed" {
-  with_five_records(() => {
-    expect send("notary", "CONFIRM {edition_5}") == "OK\n"
-    whole = "NODE 0 3 203d543ebb2baeb4\nNODE 1 0 5e94fd16cf48efcb\n{block_2}END\n"
+  trees.with_both_editions(() => {
+    expect send("notary", "CONFIRM {trees.edition_5}") == "OK\n"
+    whole = "NODE 0 3 203d543ebb2baeb4\nNODE 1 0 5e94fd16cf48efcb\n{trees.block_2}END\n"
     expect send("notary", "FETCH 2 1\nFETCH 2 1\n") == "{whole}{whole}"
     expect send("notary", "CONFIRM BLOCKS 2 1\n") == "OK\n"
     expect send("notary", "FETCH 1 3\n")
-      == "NODE 0 0 21ee0714614c9af6\n{block_1}{block_2}{block_3}END\n"
+      == "NODE 0 0 21ee0714614c9af6\n{trees.block_1}{trees.block_2}{trees.block_3}END\n"
   })
 }
 
 test "blocks beyond the caller's edition are refused" {
-  with_five_records(() => {
+  trees.with_both_editions(() => {
     expect send("notary", "FETCH 0 1\n") == "ERR range\n"
-    expect send("notary", "CONFIRM {edition_3}") == "OK\n"
+    expect send("notary", "CONFIRM {trees.edition_3}") == "OK\n"
     expect send("notary", "FETCH 2 2\nCONFIRM BLOCKS 2 2\n") == "ERR range\nERR range\n"
-    expect send("notary", "FETCH 2 1\n") == "{block_2}END\n"
+    expect send("notary", "FETCH 2 1\n") == "{trees.block_2}END\n"
   })
 }
 
@@ -910,7 +895,7 @@ test "notaries download at once while the register grows" {
 }
 
 test "damage to a block, a node or a root is noticed as it arrives" {
-  with_five_records(() => {
+  trees.with_both_editions(() => {
     var caller = Notary.new()
     caller.move_to("notary", 3)
     (request, intact, damaged) = each(
@@ -929,12 +914,12 @@ test "damage to a block, a node or a root is noticed as it arrives" {
 }
 
 test "the notary complains of a node too many or too few" {
-  with_five_records(() => {
+  trees.with_both_editions(() => {
     var caller = Notary.new()
     caller.move_to("notary", 3)
-    expect caller.receive(block_0) fails :missing_node
+    expect caller.receive(trees.block_0) fails :missing_node
     expect caller.receive("NODE 0 2 975d71cfcc09e2b0\n") fails :surplus_node
-    expect caller.receive("NODE 0 1 95ee6d5e311abdf6\n{block_2}") fails :surplus_node
+    expect caller.receive("NODE 0 1 95ee6d5e311abdf6\n{trees.block_2}") fails :surplus_node
     caller.hang_up()
     expect caller.receive("NODE 0 1 95ee6d5e311abdf6\nSKIPPED 0 3\n") fails :surplus_node
   })
@@ -942,89 +927,65 @@ test "the notary complains of a node too many or too few" {
 
 // ## Histories
 
-const deeds: List<Text> = [
-  "12/3 grant", "12/34 grant", "7/1 grant", "12/3 mortgage", " 12/3 note", "7/1",
-  "12/3\tsale", "A/9 grant", "12/3 discharge", "a/9 grant",
-]
-
-const edition_6 = "EDITION 6 bb6b47b2917468d3\n"
-const edition_10 = "EDITION 10 90db305b1ab895ac\n"
-
-// Runs a server that has published edition 6, which the connection "notary" has confirmed.
-fn with_six_deeds(scenario: fn()) {
-  with_server(() => {
-    sign_in("registry")
-    expect append(0, deeds[..6]) == edition_6
-    expect send("notary", "HISTORY 0 6 12/3\n") == "ERR range\n"
-    expect send("notary", "CONFIRM {edition_6}") == "OK\n"
-    scenario()
-  })
-}
-
-const first_nodes = "NODE 0 1 18926c8c7ace3bfb\nNODE 1 1 4cf908d947d847f7\n"
-const grant = "BLOCK 0 10\n12/3 grant\n"
-const mortgage = "BLOCK 3 13\n12/3 mortgage\n"
-const sale = "BLOCK 6 9\n12/3\tsale\n"
-const discharge = "BLOCK 8 14\n12/3 discharge\n"
-
 test "a history has each block of its parcels once, in order, and the request confirms nothing" {
-  with_six_deeds(() => {
+  deeds.with_edition(6, () => {
     expect send("notary", "HISTORY 0 6 12/3\n")
-      == "{first_nodes}{grant}NODE 0 2 84062611db60ce37\n{mortgage}END\n"
+      == "{deeds.nodes_1_to_3}{deeds.block_0}NODE 0 2 84062611db60ce37\n{deeds.block_3}END\n"
     expect send("notary", "HISTORY 0 6 7/1 12/3 7/1\n")
-      == "{first_nodes}{grant}NODE 0 3 8ac9264065177c59\nBLOCK 2 9\n7/1 grant\n{mortgage}"
+      == "{deeds.nodes_1_to_3}{deeds.block_0}"
+        + "NODE 0 3 8ac9264065177c59\nBLOCK 2 9\n7/1 grant\n{deeds.block_3}"
         + "NODE 0 4 9766c17a8328d3ce\nBLOCK 5 3\n7/1\nEND\n"
   })
 }
 
+test "a history is refused until the caller has confirmed an edition that has its range" {
+  deeds.with_edition(6, () => {
+    expect send("newcomer", "HISTORY 0 6 12/3\n") == "ERR range\n"
+    expect send("newcomer", "CONFIRM {deeds.edition_6}HISTORY 0 6 12\n") == "OK\nEND\n"
+  })
+}
+
 test "a history with no match is just its end" {
-  with_six_deeds(() => {
+  deeds.with_edition(6, () => {
     request = each("0 6 12", "1 2 12/3", "0 6 {"x".repeat(64)}", "0 6 HTTP/1.1")
     expect send("notary", "HISTORY {request}\n") == "END\n"
   })
 }
 
 test "a mistake in a history's request never looks like a clean title" {
-  with_six_deeds(() => {
+  deeds.with_edition(6, () => {
     request = each("0 6", "0 0 12/3", "0 6 12/3 é", "0 6 {"x".repeat(65)}")
     expect_final_refusal(each("notary", "stranger"), "HISTORY {request}\n", "syntax")
   })
 }
 
-fn expect_whole_history(connection: Str) {
-  expect send(connection, "CONFIRM {edition_10}") == "OK\n"
-  expect send(connection, "HISTORY 0 10 12/3\n")
-    == "{first_nodes}NODE 2 1 dd92dea55119fc79\n{grant}NODE 0 2 84062611db60ce37\n{mortgage}"
-      + "NODE 0 7 2cc1a3b10254d534\nNODE 1 2 8fad7f76b9ef8e57\n{sale}"
-      + "NODE 0 9 b9f36476eaa09b78\n{discharge}END\n"
-}
-
 test "a history leaves out confirmed nodes, goes on in a newer edition, and outlasts a kill" {
-  with_six_deeds(() => {
+  deeds.with_edition(6, () => {
     expect send("notary", "CONFIRM BLOCKS 0 1\nHISTORY 1 5 12/3\n")
-      == "OK\nNODE 0 2 84062611db60ce37\n{mortgage}END\n"
+      == "OK\nNODE 0 2 84062611db60ce37\n{deeds.block_3}END\n"
     expect send("notary", "CONFIRM BLOCKS 3 1\nHISTORY 0 6 12/3 12/34\n")
-      == "OK\n{grant}BLOCK 1 11\n12/34 grant\n{mortgage}END\n"
+      == "OK\n{deeds.block_0}BLOCK 1 11\n12/34 grant\n{deeds.block_3}END\n"
 
-    expect append(6, deeds[6..]) == edition_10
+    expect append(6, deeds.records[6..10]) == deeds.edition_10
     expect send("notary", "HISTORY 6 4 12/3\n") == "ERR range\n"
-    expect send("notary", "CONFIRM {edition_10}HISTORY 6 4 12/3\n")
-      == "OK\nNODE 0 7 2cc1a3b10254d534\n{sale}NODE 0 9 b9f36476eaa09b78\n{discharge}END\n"
+    expect send("notary", "CONFIRM {deeds.edition_10}HISTORY 6 4 12/3\n")
+      == "OK\nNODE 0 7 2cc1a3b10254d534\n{deeds.block_6}"
+        + "NODE 0 9 b9f36476eaa09b78\n{deeds.block_8}END\n"
     expect send("notary", "HISTORY 0 10 A/9\n")
       == "NODE 0 6 cfc411bf6f1322ea\nBLOCK 7 9\nA/9 grant\nEND\n"
 
     if each(true, false) { scenarios.kill() } else { power_loss() }
     start([])
-    expect_whole_history("newcomer")
+    deeds.expect_whole_history("newcomer")
   })
 }
 
 test "a history needs no token on either address" {
   with_both_addresses(() => {
     sign_in("registry")
-    expect append(0, deeds) == edition_10
+    expect append(0, deeds.records[..10]) == deeds.edition_10
     connect_to("clerk", registry_port)
-    for connection in ["notary", "clerk"] { expect_whole_history(connection) }
+    for connection in ["notary", "clerk"] { deeds.expect_whole_history(connection) }
   })
 }
 
@@ -1075,42 +1036,23 @@ test "a history can name as many parcels as fit in a line" {
 
 // ## Skipping large records
 
-const plan = "7/1 {"x".repeat(1_048_572)}"
-const edition_13 = "EDITION 13 67bbda898072d914\n"
-
-// Runs a server that has published edition 13, which the connection "notary" has confirmed.
-fn with_plan(scenario: fn()) {
-  with_server(() => {
-    sign_in("registry")
-    expect append(0, deeds[..6]) == edition_6
-    expect append(6, deeds[6..]) == edition_10
-    expect append(10, ["7/1 sale", plan, ""]) == edition_13
-    expect send("notary", "CONFIRM {edition_13}") == "OK\n"
-    scenario()
-  })
-}
-
-const upper_node = "NODE 1 4 272524725395ad23\n"
-const block_10 = "BLOCK 10 8\n7/1 sale\n"
-const block_11 = "BLOCK 11 1048576\n{plan}\n"
-const block_12 = "BLOCK 12 0\n\n"
-const skipped_plan = "SKIPPED 11 1048576\n"
-
 test "a block is skipped just when it's over the limit of that same request" {
-  with_plan(() => {
-    beginning = "NODE 0 11 908422cfb6e2d3d4\n{upper_node}{block_10}"
+  deeds.with_edition(13, () => {
+    beginning = "NODE 0 11 908422cfb6e2d3d4\n{deeds.node_8_to_9}{deeds.block_10}"
     for limit in ["1000", "1048575"] {
-      expect send("notary", "FETCH 10 3 {limit}\n") == "{beginning}{skipped_plan}{block_12}END\n"
+      expect send("notary", "FETCH 10 3 {limit}\n")
+        == "{beginning}{deeds.skipped_11}{deeds.block_12}END\n"
     }
 
     for limit in ["", " 1048576", " 281474976710655"] {
-      expect send("notary", "FETCH 10 3{limit}\n") == "{beginning}{block_11}{block_12}END\n"
+      expect send("notary", "FETCH 10 3{limit}\n")
+        == "{beginning}{deeds.block_11}{deeds.block_12}END\n"
     }
   })
 }
 
 test "a reply ends in END, even if its last block or every block is skipped" {
-  with_plan(() => {
+  deeds.with_edition(13, () => {
     expect send("notary", "FETCH 2 2 9\n")
       == "NODE 0 3 8ac9264065177c59\nNODE 1 0 4952c9c9de49564e\nNODE 2 1 dd92dea55119fc79\n"
         + "BLOCK 2 9\n7/1 grant\nSKIPPED 3 13\nEND\n"
@@ -1119,19 +1061,20 @@ test "a reply ends in END, even if its last block or every block is skipped" {
 }
 
 test "a skipped block can be fetched later, and a history skips nothing" {
-  with_plan(() => {
-    expect send("notary", "FETCH 10 3 0\n") == "SKIPPED 10 8\n{skipped_plan}{block_12}END\n"
+  deeds.with_edition(13, () => {
+    expect send("notary", "FETCH 10 3 0\n")
+      == "SKIPPED 10 8\n{deeds.skipped_11}{deeds.block_12}END\n"
     expect send("notary", "FETCH 11 1\n")
-      == "NODE 0 10 14bb7e3eb2b10f72\n{upper_node}{block_11}END\n"
+      == "NODE 0 10 14bb7e3eb2b10f72\n{deeds.node_8_to_9}{deeds.block_11}END\n"
 
     expect send("notary", "CONFIRM BLOCKS 10 1\n") == "OK\n"
-    expect send("notary", "FETCH 10 2 7\n") == "SKIPPED 10 8\n{skipped_plan}END\n"
-    expect send("notary", "HISTORY 10 3 7/1\n") == "{block_10}{block_11}END\n"
+    expect send("notary", "FETCH 10 2 7\n") == "SKIPPED 10 8\n{deeds.skipped_11}END\n"
+    expect send("notary", "HISTORY 10 3 7/1\n") == "{deeds.block_10}{deeds.block_11}END\n"
   })
 }
 
 test "a range keeps its rules with a limit, and a malformed limit is refused" {
-  with_plan(() => {
+  deeds.with_edition(13, () => {
     expect send("notary", "FETCH 12 2 1000\n") == "ERR range\n"
     for i, request in ["0 1 -1", "0 1 1k", "0 1 281474976710656", "0 1 5 5", "0 0 5"] {
       expect_final_refusal("stranger-{i}", "FETCH {request}\n", "syntax")
@@ -1141,78 +1084,61 @@ test "a range keeps its rules with a limit, and a malformed limit is refused" {
 
 // ## Appends behind a refused one
 
-const edition_14 = "EDITION 14 b80a389d149a3439\n"
-const edition_15 = "EDITION 15 a484b4b7b3b4d8e9\n"
-const edition_16 = "EDITION 16 af268aaa30859961\n"
-const block_15 = "BLOCK 15 12\n8/2 mortgage\n"
-
-const upper_nodes =
-  "NODE 1 6 8f482384ac85b4b5\nNODE 2 2 edb7ed0fb38f735f\nNODE 3 0 776be3638f3080ad\n"
-
 fn grant_and_mortgage(after: Int) -> Text {
   append_request(after, ["8/2 grant"]) + append_request(after + 1, ["8/2 mortgage"])
 }
 
-// Runs a server that has published edition 16, which the connection "reader" has confirmed.
-fn with_mortgage(scenario: fn()) {
-  with_plan(() => {
-    expect append(13, ["7/1 lease"]) == edition_14
-    sign_in("clerk")
-    expect send("clerk", grant_and_mortgage(14)) == "{edition_15}{edition_16}"
-    expect send("reader", "CONFIRM {edition_16}") == "OK\n"
-    scenario()
-  })
-}
-
 test "a mortgage isn't published behind a grant that was stale" {
-  with_plan(() => {
+  deeds.with_edition(13, () => {
     sign_in("clerk")
-    expect append(13, ["7/1 lease"]) == edition_14
+    expect append(13, ["7/1 lease"]) == deeds.edition_14
     expect_final_refusal("clerk", grant_and_mortgage(13), "stale")
-    expect send("notary", "LATEST\n") == edition_14
+    expect send("notary", "LATEST\n") == deeds.edition_14
 
     sign_in("again")
-    expect send("again", grant_and_mortgage(14)) == "{edition_15}{edition_16}"
-    expect send("reader", "CONFIRM {edition_16}HISTORY 0 16 8/2\n")
-      == "OK\nNODE 0 15 23cfea453832b0e1\n{upper_nodes}BLOCK 14 9\n8/2 grant\n{block_15}END\n"
+    expect send("again", grant_and_mortgage(14)) == "{deeds.edition_15}{deeds.edition_16}"
+    expect send("reader", "CONFIRM {deeds.edition_16}HISTORY 0 16 8/2\n")
+      == "OK\nNODE 0 15 23cfea453832b0e1\n{deeds.nodes_0_to_13}"
+        + "BLOCK 14 9\n8/2 grant\n{deeds.block_15}END\n"
   })
 }
 
 test "a clerk gets to read stale, even with the largest append behind it" {
-  with_mortgage(() => {
-    plans = append_request(16, List.filled(8, plan))
-    expect_final_refusal("clerk", append_request(15, ["8/2 mortgage"]) + plans, "stale")
-    expect send("reader", "LATEST\n") == edition_16
+  deeds.with_edition(16, () => {
+    plans = append_request(16, List.filled(8, deeds.plan))
+    expect_final_refusal("registry", append_request(15, ["8/2 mortgage"]) + plans, "stale")
+    expect send("notary", "LATEST\n") == deeds.edition_16
   })
 }
 
 // ## Slow lines
 
 test "a clerk who pauses in the middle of a record holds up no notary" {
-  with_mortgage(() => {
-    expect write_bytes("clerk", "APPEND 16 1\n13\n8/2 dis", 1s).end is :gave_up
-    expect write_bytes("reader", "FETCH 15 1\n", 1s).bytes()
-      == "NODE 0 14 88c4f9b3203ad0b7\n{upper_nodes}{block_15}END\n"
+  deeds.with_edition(16, () => {
+    expect write_bytes("registry", "APPEND 16 1\n13\n8/2 dis", 1s).end is :gave_up
+    expect write_bytes("notary", "FETCH 15 1\n", 1s).bytes()
+      == "NODE 0 14 88c4f9b3203ad0b7\n{deeds.nodes_0_to_13}{deeds.block_15}END\n"
 
     wait(2s)
-    expect send("clerk", "charge\n") == "EDITION 17 04cde4be8a10dbcd\n"
+    expect send("registry", "charge\n") == deeds.edition_17
   })
 }
 
 // There are more of them than the reads that can be under way at once.
 test "notaries who stop reading or writing hold up neither another notary nor the registry" {
-  with_plan(() => {
+  deeds.with_edition(13, () => {
     unfinished = each("FETCH 11 1\n", "HISTORY 0 13 7/1\n", "LATEST\n".repeat(4_000), "FETCH 1")
     var stalled = List<net.Conn>()
     for _ in 0..12 {
       socket = net.connect("127.0.0.1", public_port)
-      expect Net.write(socket, "CONFIRM {edition_13}{unfinished}") is :sent
+      expect Net.write(socket, "CONFIRM {deeds.edition_13}{unfinished}") is :sent
       stalled.push(socket)
     }
 
     wait(5s)
-    expect write_bytes("notary", "FETCH 12 1\n", 1s).bytes() == "{block_12}END\n"
-    expect write_bytes("registry", append_request(13, ["7/1 lease"]), 1s).bytes() == edition_14
+    expect write_bytes("notary", "FETCH 12 1\n", 1s).bytes() == "{deeds.block_12}END\n"
+    expect write_bytes("registry", append_request(13, ["7/1 lease"]), 1s).bytes()
+      == deeds.edition_14
   })
 }
 
@@ -1239,7 +1165,7 @@ test "an older folder is indexed once, by the first start that isn't refused" {
     expect not refused_start("older", "--published 5:cc32adc719456d9c").contains("indexing")
     for is_first in [true, false] {
       since = checkpoint()
-      expect restart_on("older") == edition_6
+      expect restart_on("older") == deeds.edition_6
       expect since.was_logged("indexing 6 older records") == is_first
     }
   })
@@ -1247,23 +1173,24 @@ test "an older folder is indexed once, by the first start that isn't refused" {
 
 test "a history has an older folder's records, and those appended since" {
   with_older_folder(() => {
-    expect restart_on("older", "--published 6:bb6b47b2917468d3") == edition_6
-    expect append(6, deeds[6..]) == edition_10
-    expect_whole_history("notary")
+    expect restart_on("older", "--published 6:bb6b47b2917468d3") == deeds.edition_6
+    expect append(6, deeds.records[6..10]) == deeds.edition_10
+    deeds.expect_whole_history("notary")
   })
 }
 
 test "whatever fails in the first start, no history is short, and the next start gives it whole" {
   with_older_folder(() => {
     simulate(() => start_on("older"))
-    reply = send("early", "CONFIRM {edition_6}HISTORY 0 6 12/3\n")
+    reply = send("early", "CONFIRM {deeds.edition_6}HISTORY 0 6 12/3\n")
     has_given_up = scenarios.server_log(0).any(it => it.contains("histories are down"))
-    expect reply == "OK\n{first_nodes}{grant}NODE 0 2 84062611db60ce37\n{mortgage}END\n"
+    expect reply
+        == "OK\n{deeds.nodes_1_to_3}{deeds.block_0}NODE 0 2 84062611db60ce37\n{deeds.block_3}END\n"
       or (has_given_up and reply == "OK\nERR down\n")
 
-    expect restart_on("older") == edition_6
-    expect append(6, deeds[6..]) == edition_10
-    expect_whole_history("notary")
+    expect restart_on("older") == deeds.edition_6
+    expect append(6, deeds.records[6..10]) == deeds.edition_10
+    deeds.expect_whole_history("notary")
   })
 }
 
@@ -1294,84 +1221,65 @@ test "a damaged older folder still opens, and a history that would reach the dam
 
 // ## The register at editions 17 and 19
 
-const edition_17 = "EDITION 17 04cde4be8a10dbcd\n"
-const edition_19 = "EDITION 19 495a75fdb648a58e\n"
-
-fn with_discharge(scenario: fn()) {
-  with_mortgage(() => {
-    expect append(16, ["8/2 discharge"]) == edition_17
-    scenario()
-  })
-}
-
-fn with_nineteen_deeds(scenario: fn()) {
-  with_discharge(() => {
-    expect append(17, ["9/4 grant", "9/4\r"]) == edition_19
-    scenario()
-  })
-}
-
 test "an edition is called unpublished or diverged before older, and the caller keeps its own" {
-  with_discharge(() => {
-    expect send("newcomer", "CONFIRM {edition_17}") == "OK\n"
-    expect send("newcomer", "EXTEND 12\n") == "ERR unpublished\n"
-    expect send("newcomer", "CONFIRM EDITION 13 04cde4be8a10dbcd\n") == "ERR diverged\n"
-    expect send("newcomer", "CONFIRM {edition_13}") == "ERR older\n"
-    expect send("newcomer", "FETCH 16 1\n") == "BLOCK 16 13\n8/2 discharge\nEND\n"
+  deeds.with_edition(17, () => {
+    expect send("notary", "EXTEND 12\n") == "ERR unpublished\n"
+    expect send("notary", "CONFIRM EDITION 13 04cde4be8a10dbcd\n") == "ERR diverged\n"
+    expect send("notary", "CONFIRM {deeds.edition_13}") == "ERR older\n"
+    expect send("notary", "FETCH 16 1\n") == "BLOCK 16 13\n8/2 discharge\nEND\n"
   })
 }
 
 test "a caller that closes its sending side is answered for each whole line, and no other" {
-  with_discharge(() => {
+  deeds.with_edition(17, () => {
     socket = net.connect("127.0.0.1", public_port)
     expect Net.write(socket, "ROOT 013\nLATEST\nLATEST") is :sent
     Net.shutdown(socket)
 
     var connection = listener.wrap_outgoing(socket.id(), 10s)
-    replies = "{edition_13}{edition_17}"
+    replies = "{deeds.edition_13}{deeds.edition_17}"
     expect connection.read_exact(replies.size) == replies.bytes
     expect connection.read_some(100) fails :closed
   })
 }
 
 test "a wrong token closes even a connection that has signed in" {
-  with_discharge(() => {
-    sign_in("newcomer")
-    expect_final_refusal("newcomer", "AUTH wrong\n{append_request(17, ["9/4 grant"])}", "denied")
-    expect send("other", "LATEST\n") == edition_17
+  deeds.with_edition(17, () => {
+    sign_in("clerk")
+    expect_final_refusal("clerk", "AUTH wrong\n{append_request(17, ["9/4 grant"])}", "denied")
+    expect send("other", "LATEST\n") == deeds.edition_17
   })
 }
 
 test "an append that is both too large and stale is called large" {
-  with_discharge(() => {
-    sign_in("newcomer")
-    expect_final_refusal("newcomer", "APPEND 16 1\n1048577\n", "large")
+  deeds.with_edition(17, () => {
+    sign_in("clerk")
+    expect_final_refusal("clerk", "APPEND 16 1\n1048577\n", "large")
   })
 }
 
 test "lines and records may end in CR LF, and a record keeps a CR of its own" {
-  with_discharge(() => {
-    expect send("newcomer", "AUTH {token}\r\n") == "OK\n"
-    expect send("newcomer", "APPEND 17 2\r\n9\r\n9/4 grant\r\n4\r\n9/4\r\r\n") == edition_19
+  deeds.with_edition(17, () => {
+    expect send("clerk", "AUTH {token}\r\n") == "OK\n"
+    expect send("clerk", "APPEND 17 2\r\n9\r\n9/4 grant\r\n4\r\n9/4\r\r\n") == deeds.edition_19
   })
 }
 
 test "a history has a plan whole, and a record whose parcel ends at a carriage return" {
-  with_nineteen_deeds(() => {
-    expect send("newcomer", "CONFIRM {edition_19}") == "OK\n"
-    expect send("newcomer", "HISTORY 11 8 9/4 7/1\n")
+  deeds.with_edition(19, () => {
+    expect send("notary", "HISTORY 11 8 9/4 7/1\n")
       == "NODE 0 10 14bb7e3eb2b10f72\nNODE 1 4 272524725395ad23\nNODE 2 3 acc6923514fdd728\n"
-        + "NODE 3 0 776be3638f3080ad\n{block_11}"
-        + "NODE 0 12 ef46db3751d8e999\nNODE 1 7 4f7fcd46933b3b62\nBLOCK 13 9\n7/1 lease\n"
+        + "NODE 3 0 776be3638f3080ad\n{deeds.block_11}"
+        + "NODE 0 12 ef46db3751d8e999\nNODE 1 7 4f7fcd46933b3b62\n{deeds.block_13}"
         + "NODE 0 16 7f438f9696e5e426\nBLOCK 17 9\n9/4 grant\nBLOCK 18 4\n9/4\r\nEND\n"
   })
 }
 
 test "a confirmed block still counts in a reply that skips it" {
-  with_nineteen_deeds(() => {
-    expect send("newcomer", "CONFIRM {edition_19}CONFIRM BLOCKS 11 1\n") == "OK\nOK\n"
-    expect send("newcomer", "FETCH 10 4 9\n")
-      == "{block_10}{skipped_plan}NODE 0 13 a017a76783c565ec\nNODE 1 7 4f7fcd46933b3b62\n"
-        + "{block_12}BLOCK 13 9\n7/1 lease\nEND\n"
+  deeds.with_edition(19, () => {
+    expect send("notary", "CONFIRM BLOCKS 11 1\n") == "OK\n"
+    expect send("notary", "FETCH 10 4 9\n")
+      == "{deeds.block_10}{deeds.skipped_11}NODE 0 13 a017a76783c565ec\nNODE 1 7 4f7fcd46933b3b62\n"
+        + "{deeds.block_12}{deeds.block_13}END\n"
   })
 }
