@@ -14,6 +14,8 @@ import ./scenes/helpers/calls {
   append, append_request, expect_final_refusal, is_closed_within, send, sign_in, try_token,
 }
 import ./scenes/helpers/deeds
+import ./scenes/helpers/notaries { ask, download, download_part, move_to, skim, trace_parcels }
+import ./scenes/helpers/numbered { publish, record_for }
 import ./scenes/helpers/trees
 import ./scenes/helpers/folders { back_up, damage_on_disk, refused_start, restart_on, start_on }
 
@@ -310,13 +312,13 @@ test "whatever fails, an append is whole or absent, and an acknowledged one is k
 
     // The records, their parcels' entries and the nodes are all there too.
     var caller = Notary.new()
-    caller.move_to("notary", 3)
-    caller.move_to("notary", 5)
+    move_to(edit caller, "notary", 3)
+    move_to(edit caller, "notary", 5)
     var searcher = copy caller
-    searcher.ask("notary", "HISTORY 0 5 ash dogwood elm\n")
+    ask(edit searcher, "notary", "HISTORY 0 5 ash dogwood elm\n")
     expect searcher.arrivals == [0, 3, 4]
 
-    caller.ask("notary", "FETCH 0 5\n")
+    ask(edit caller, "notary", "FETCH 0 5\n")
     expect caller.records.values().join(" ") == "ash birch cedar dogwood elm"
   })
 }
@@ -587,89 +589,6 @@ test "a record can be empty, or hold any bytes" {
 
 // ## Whole downloads, which a strict notary checks
 
-// The parcels are 0 to 4. Each has some blocks side by side, and some far apart.
-fn parcel_for(block: Int) -> Int { block * block / 7 % 5 }
-
-// The sizes go up and down, so that a limit skips scattered blocks and runs of them.
-fn record_for(block: Int, padding: Size = 0) -> Text {
-  "{parcel_for(block)} deed-{block}{".".repeat(padding + block * block / 5 % 4)}"
-}
-
-// Appends the blocks between two lengths, on the connection "registry".
-fn publish(after: Int, length: Int, padding: Size = 0) {
-  records = List.filled_by(length - after, i => record_for(after + i, padding))
-  expect append(after, records).starts_with("EDITION {length} ")
-}
-
-fn Notary.ask(edit self, connection: Str, requests: Str) {
-  expected = @reply_count + requests.count("\n")
-  @receive(write_bytes(connection, requests, 10s).bytes())
-
-  // That stops at a silence of 100 ms, which a slow read and then one pause can add up to.
-  if @reply_count < expected { @receive(write_bytes(connection, "", 20ms).bytes()) }
-  expect @reply_count == expected
-}
-
-fn Notary.move_to(edit self, connection: Str, length: Int) {
-  @ask(connection, "EXTEND {length}\n")
-  expect @length == length
-  @ask(connection, @edition_confirmation())
-}
-
-fn Notary.download(edit self, connection: Str, first: Int, count: Int, padding: Size = 0) {
-  @ask(connection, "FETCH {first} {count}\nCONFIRM BLOCKS {first} {count}\n")
-  for block in first..first + count {
-    expect @records.get(block) == record_for(block, padding).into_bytes()
-  }
-}
-
-// Checks that each block is sent or skipped as its size calls for, and confirms those that are
-// sent.
-fn Notary.skim(edit self, connection: Str, first: Int, count: Int, limit: Int, padding: Size = 0) {
-  blocks = List.filled_by(count, i => first + i)
-  sizes = blocks.map(block => (block, record_for(block, padding).size))
-  (arrival_count, skip_count) = (@arrivals.size, @skips.size)
-  @ask(connection, "FETCH {first} {count} {limit}\n")
-  expect @arrivals[arrival_count..] == blocks
-  expect @skips[skip_count..] == sizes.filter(((_, size)) => size > limit)
-
-  sent = blocks.filter(block => record_for(block, padding).size <= limit)
-  @confirm_each(connection, sent, padding)
-}
-
-fn Notary.confirm_each(edit self, connection: Str, blocks: [Int], padding: Size) {
-  for block in blocks {
-    expect @records.get(block) == record_for(block, padding).into_bytes()
-  }
-
-  if blocks.is_empty() { return }
-  @ask(connection, blocks.map(block => "CONFIRM BLOCKS {block} 1\n").join(""))
-}
-
-// Asks for some blocks, gets only so many bytes of the reply, and then comes back.
-fn Notary.download_part(edit self, connection: Str, first: Int, count: Int, size: Size) {
-  @receive(write_bytes(connection, "FETCH {first} {count}\n", 10s).bytes().first_items(size))
-  close(connection)
-  @hang_up()
-  @ask(connection, @resumption())
-}
-
-// Checks that just the parcels' blocks arrive, in order, and then confirms them.
-fn Notary.trace_parcels(
-  edit self,
-  connection: Str,
-  first: Int,
-  count: Int,
-  parcels: [Int],
-  padding: Size = 0,
-) {
-  blocks = List.filled_by(count, i => first + i).filter(block => parcels.has(parcel_for(block)))
-  earlier_count = @arrivals.size
-  @ask(connection, "HISTORY {first} {count} {parcels.map(it => "{it}").join(" ")}\n")
-  expect @arrivals[earlier_count..] == blocks
-  @confirm_each(connection, blocks, padding)
-}
-
 type Growth = Int where 1 <= it <= 20
 type Named = List<u8> where 1 <= it.size <= 4
 
@@ -695,7 +614,7 @@ fn follow(first_length: Growth, steps: [Step], padding: Size) {
     var caller = Notary.new(), lengths: List<Int> = [first_length]
     sign_in("registry")
     publish(0, first_length, padding)
-    caller.move_to("notary", first_length)
+    move_to(edit caller, "notary", first_length)
     for step in steps {
       match step {
         :grow(count) => {
@@ -705,29 +624,29 @@ fn follow(first_length: Growth, steps: [Step], padding: Size) {
         }
         :move_on(choice) => {
           newer = lengths.filter(length => length >= caller.length)
-          caller.move_to("notary", newer[choice % newer.size])
+          move_to(edit caller, "notary", newer[choice % newer.size])
         }
         :download(a, b) => {
           (first, count) = pick_range(caller.length, a, b)
-          caller.download("notary", first, count, padding)
+          download(edit caller, "notary", first, count, padding)
         }
         :skim(a, b, limit) => {
           (first, count) = pick_range(caller.length, a, b)
-          caller.skim("notary", first, count, padding + 7 + limit % 7, padding)
+          skim(edit caller, "notary", first, count, padding + 7 + limit % 7, padding)
         }
         :break_off(a, b, size) => {
           (first, count) = pick_range(caller.length, a, b)
-          caller.download_part("notary", first, count, size * (1 + padding / 32))
+          download_part(edit caller, "notary", first, count, size * (1 + padding / 32))
         }
         :history(a, b, named) => {
           (first, count) = pick_range(caller.length, a, b)
-          caller.trace_parcels("notary", first, count, named.map(it => Int(it) % 6), padding)
+          trace_parcels(edit caller, "notary", first, count, named.map(it => Int(it) % 6), padding)
         }
       }
     }
 
-    caller.move_to("notary", lengths[lengths.size - 1])
-    caller.download("notary", 0, caller.length, padding)
+    move_to(edit caller, "notary", lengths[lengths.size - 1])
+    download(edit caller, "notary", 0, caller.length, padding)
   })
 }
 
@@ -758,10 +677,10 @@ test "a block builds on the last that was sent, however many batches have been s
     sign_in("registry")
     publish(0, 23, padding)
     var caller = Notary.new()
-    caller.move_to("notary", 23)
-    caller.skim("notary", 1, 22, padding + each(8..12), padding)
+    move_to(edit caller, "notary", 23)
+    skim(edit caller, "notary", 1, 22, padding + each(8..12), padding)
     expect caller.records.size > 1 and caller.skips.size > 1
-    caller.download("notary", 0, 23, padding)
+    download(edit caller, "notary", 0, 23, padding)
   })
 }
 
@@ -770,17 +689,17 @@ test "a download goes on in a newer edition, after the server has lost power" {
     sign_in("registry")
     publish(0, 2_999)
     var caller = Notary.new()
-    caller.move_to("before", 2_999)
-    caller.download_part("before", 0, 2_999, 20_000)
+    move_to(edit caller, "before", 2_999)
+    download_part(edit caller, "before", 0, 2_999, 20_000)
     done = caller.records.size
     expect 0 < done < 2_999
 
     publish(2_999, 5_000)
     power_loss()
     start([])
-    caller.ask("after", caller.resumption())
-    caller.move_to("after", 5_000)
-    caller.download("after", done, 5_000 - done)  // This takes several batches.
+    ask(edit caller, "after", caller.resumption())
+    move_to(edit caller, "after", 5_000)
+    download(edit caller, "after", done, 5_000 - done)  // This takes several batches.
     expect caller.records.size == 5_000
   })
 }
@@ -798,7 +717,7 @@ test "a damaged disk ends a reply between two blocks, and the server goes on" {
     start([])
 
     var caller = Notary.new()
-    caller.move_to("notary", 6_000)
+    move_to(edit caller, "notary", 6_000)
     sim.allow_panics(1)  // The store gives up the read by stopping the task that it runs in.
     request = each("FETCH 0 6000", "FETCH 0 6000 14", "HISTORY 0 6000 0 1 2 3 4 Quixotic-jumble")
     reply = write_bytes("notary", "{request}\nLATEST\n", 10s)
@@ -811,8 +730,8 @@ test "a damaged disk ends a reply between two blocks, and the server goes on" {
     expect 0 < done <= 3_000
     expect blocks.ends_with("\n{record_for(done - 1)}\n")
 
-    caller.ask("again", caller.resumption())
-    caller.download("again", 0, done)
+    ask(edit caller, "again", caller.resumption())
+    download(edit caller, "again", 0, done)
     expect send("again", "LATEST\n") == latest
   })
 }
@@ -823,7 +742,7 @@ test "a shutdown gives a download a few seconds, and then cuts it off for the ca
     for after in 0..9_000 by 3_000 { publish(after, after + 3_000) }
 
     var caller = Notary.new()
-    caller.move_to("before", 9_000)
+    move_to(edit caller, "before", 9_000)
 
     // This connection stops reading, with most of the reply still to come.
     socket = net.connect("127.0.0.1", public_port)
@@ -840,8 +759,8 @@ test "a shutdown gives a download a few seconds, and then cuts it off for the ca
 
     start([])
     caller.hang_up()
-    caller.ask("after", caller.resumption())
-    caller.download("after", done, 9_000 - done)
+    ask(edit caller, "after", caller.resumption())
+    download(edit caller, "after", done, 9_000 - done)
   })
 }
 
@@ -851,7 +770,7 @@ test "a download that stalls holds nobody up, and is still right after an append
     sign_in("registry")
     publish(0, 13, padding)
     var slow = Notary.new()
-    slow.move_to("slow", 13)
+    move_to(edit slow, "slow", 13)
 
     socket = net.connect("127.0.0.1", public_port)
     var stalled = listener.wrap_outgoing(socket.id(), 10s)
@@ -861,8 +780,8 @@ test "a download that stalls holds nobody up, and is still right after an append
 
     publish(13, 17, padding)
     var other = Notary.new()
-    other.move_to("other", 17)
-    other.download("other", 0, 17, padding)
+    move_to(edit other, "other", 17)
+    download(edit other, "other", 0, 17, padding)
 
     replies = slow.reply_count
     while slow.reply_count == replies { slow.receive(stalled.read_some(1 << 20)) }
@@ -883,11 +802,11 @@ test "notaries download at once while the register grows" {
         },
         () => tasks.map_index(3, i => {
           var caller = Notary.new()
-          caller.move_to("notary-{i}", 11)
-          caller.download("notary-{i}", 3 * i, 2)
-          caller.skim("notary-{i}", 0, 11, 8 + i)
-          caller.trace_parcels("notary-{i}", 0, 11, [i, 4])
-          caller.download("notary-{i}", 0, 11)
+          move_to(edit caller, "notary-{i}", 11)
+          download(edit caller, "notary-{i}", 3 * i, 2)
+          skim(edit caller, "notary-{i}", 0, 11, 8 + i)
+          trace_parcels(edit caller, "notary-{i}", 0, 11, [i, 4])
+          download(edit caller, "notary-{i}", 0, 11)
         }),
       )
     })
@@ -897,7 +816,7 @@ test "notaries download at once while the register grows" {
 test "damage to a block, a node or a root is noticed as it arrives" {
   trees.with_both_editions(() => {
     var caller = Notary.new()
-    caller.move_to("notary", 3)
+    move_to(edit caller, "notary", 3)
     (request, intact, damaged) = each(
       ("FETCH 0 3\n", "ash", "asp"),
       ("FETCH 0 3\n", "95ee", "95ef"),
@@ -909,14 +828,14 @@ test "damage to a block, a node or a root is noticed as it arrives" {
 
     // Nothing was confirmed, so asking again brings the same nodes.
     caller.hang_up()
-    caller.ask("notary", request)
+    ask(edit caller, "notary", request)
   })
 }
 
 test "the notary complains of a node too many or too few" {
   trees.with_both_editions(() => {
     var caller = Notary.new()
-    caller.move_to("notary", 3)
+    move_to(edit caller, "notary", 3)
     expect caller.receive(trees.block_0) fails :missing_node
     expect caller.receive("NODE 0 2 975d71cfcc09e2b0\n") fails :surplus_node
     expect caller.receive("NODE 0 1 95ee6d5e311abdf6\n{trees.block_2}") fails :surplus_node
@@ -995,10 +914,10 @@ test "a long history goes on from one search to the next" {
     sign_in("registry")
     publish(0, 3_000)
     var caller = Notary.new()
-    caller.move_to("notary", 3_000)
+    move_to(edit caller, "notary", 3_000)
     (count, parcels) =
       each<(Int, List<Int>)>((1_024, [0, 1, 2, 3, 4]), (2_049, [4, 3, 2, 1, 0]), (2_999, [0, 2, 3]))
-    caller.trace_parcels("notary", 1, count, parcels)
+    trace_parcels(edit caller, "notary", 1, count, parcels)
   })
 }
 
@@ -1007,7 +926,7 @@ test "a history that's cut off goes on from a higher first block, in a restored 
     sign_in("registry")
     publish(0, 200)
     var caller = Notary.new()
-    caller.move_to("before", 200)
+    move_to(edit caller, "before", 200)
     caller.receive(write_bytes("before", "HISTORY 0 200 1 3\n", 10s).bytes().first_items(1_000))
     caller.hang_up()
     next = 1 + (caller.arrivals.last() else panic("no block arrived"))
@@ -1015,8 +934,8 @@ test "a history that's cut off goes on from a higher first block, in a restored 
 
     back_up("copy")
     _ = restart_on("copy")
-    caller.ask("after", caller.resumption())
-    caller.trace_parcels("after", next, 200 - next, [1, 3])
+    ask(edit caller, "after", caller.resumption())
+    trace_parcels(edit caller, "after", next, 200 - next, [1, 3])
   })
 }
 
@@ -1025,11 +944,11 @@ test "a history can name as many parcels as fit in a line" {
     sign_in("registry")
     publish(0, 9)
     var caller = Notary.new()
-    caller.move_to("notary", 9)
+    move_to(edit caller, "notary", 9)
 
     // The line has 1,024 bytes, and only its last name has any blocks.
     parcels = List.filled_by(252, i => 100 + i) + [10, 2]
-    caller.trace_parcels("notary", 0, 9, parcels)
+    trace_parcels(edit caller, "notary", 0, 9, parcels)
     expect caller.arrivals == [4, 7]
   })
 }
@@ -1212,9 +1131,9 @@ test "a damaged older folder still opens, and a history that would reach the dam
     expect restart_on("older").starts_with("EDITION 6000 ")
 
     var caller = Notary.new()
-    caller.move_to("notary", 6_000)
-    caller.download("notary", 5_990, 10)
-    caller.trace_parcels("notary", 2_900, 100, [1])
+    move_to(edit caller, "notary", 6_000)
+    download(edit caller, "notary", 5_990, 10)
+    trace_parcels(edit caller, "notary", 2_900, 100, [1])
     expect_final_refusal("notary", "HISTORY 2900 3100 1\n", "down")
   })
 }
