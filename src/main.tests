@@ -5,8 +5,8 @@ import sim
 import tasks
 import server/listener
 import server/scenarios {
-  checkpoint, close, connect_to, count_writes_containing, power_loss, run_command, send_sigterm,
-  set_disk_fault, start, wait, write_bytes, write_bytes_until,
+  checkpoint, close, connect_to, power_loss, run_command, send_sigterm, set_disk_fault, start, wait,
+  write_bytes,
 }
 import /test/earlier
 import /test/notary { Notary }
@@ -14,14 +14,14 @@ import ./scenes/helpers/calls {
   append, append_request, expect_final_refusal, is_closed_within, send, sign_in, try_token,
 }
 import ./scenes/helpers/deeds
+import ./scenes/helpers/folders { back_up, damage_on_disk, refused_start, restart_on, start_on }
 import ./scenes/helpers/notaries { ask, download, download_part, move_to, skim, trace_parcels }
 import ./scenes/helpers/numbered { publish, record_for }
 import ./scenes/helpers/trees
-import ./scenes/helpers/folders { back_up, damage_on_disk, refused_start, restart_on, start_on }
 
 with scenarios
 
-const empty_edition = "EDITION 0 91df0c78c3e912c9\n"
+pub const empty_edition = "EDITION 0 91df0c78c3e912c9\n"
 
 pub const token = "a-token-for-these-tests"
 pub const public_port: net.Port = 8090
@@ -57,82 +57,6 @@ pub fn with_other_program(program: concurrent fn() -> u8, scenario: fn()) {
 // The scenario starts the server itself.
 pub fn with_no_server_yet(scenario: fn()) { scenarios.run(main, autostart: false, scenario) }
 
-// ## Connections
-
-test "a new register has the empty edition" {
-  with_server(() => { expect send("notary", "LATEST\n") == empty_edition })
-}
-
-test "a line that isn't a request closes the connection, and the lines after it aren't run" {
-  with_server(() => {
-    expect_final_refusal("stranger", "{each("HELLO", "x".repeat(2_000))}\n", "syntax")
-  })
-}
-
-test "a shutdown doesn't wait for an idle caller" {
-  with_server(() => {
-    expect send("notary", "LATEST\n") == empty_edition
-    since = checkpoint()
-    send_sigterm()
-    expect since.exit_codes() == [0]
-    expect checkpoint().at - since.at < 1000
-  })
-}
-
-test "a web page's request is closed with no reply, and the lines after it aren't run" {
-  with_server(() => {
-    start_line = each("GET / HTTP/1.1", "POST /form HTTP/1.1")
-    requests = "{start_line}\r\nAUTH {token}\n{append_request(0, ["fir"])}"
-    reply = write_bytes("browser", requests, 10s)
-    expect reply.bytes().is_empty() and reply.is_closed()
-    expect send("notary", "LATEST\n") == empty_edition
-  })
-}
-
-// ## Time limits
-
-test "a connection is closed after a minute of silence, between requests or within one" {
-  with_server(() => {
-    sign_in("registry")
-    expect not is_closed_within("registry", 58s)
-
-    // Each request starts the minute again.
-    unfinished = each("", "LAT", "APPEND 0 2\n3\nash\n")
-    expect send("registry", "LATEST\n{unfinished}") == empty_edition
-    expect not is_closed_within("registry", 58s)
-    expect is_closed_within("registry", 4s)
-    expect send("notary", "LATEST\n") == empty_edition
-  })
-}
-
-test "a request has two minutes to arrive, however steadily it comes" {
-  with_server(() => {
-    sign_in("registry")
-    for piece in ["APPEND 0 3\n", "3\nash\n", "5\nbirch\n"] {
-      expect write_bytes("registry", piece, 39s).end is :gave_up
-    }
-
-    if each(true, false) {
-      expect send("registry", "5\ncedar\n") == trees.edition_3
-    } else {
-      expect write_bytes("registry", "5\nced", 5s).is_closed()
-      expect send("notary", "LATEST\n") == empty_edition
-    }
-  })
-}
-
-test "a line that comes in pieces has the same limits on its time and its size" {
-  with_server(() => {
-    for piece in ["LA", "TE", "ST"] { expect write_bytes("notary", piece, 39s).end is :gave_up }
-
-    match each(1_024, 1_025, 0) {
-      1_024 => expect send("notary", "{" ".repeat(1_018)}\r\n") == empty_edition
-      1_025 => expect_final_refusal("notary", "{" ".repeat(1_019)}\n", "syntax")
-      else => expect write_bytes("notary", " ", 5s).is_closed()
-    }
-  })
-}
-
 // ## Appending
 
 test "each published length keeps its root, through appends and a power failure" {
@@ -144,92 +68,6 @@ test "each published length keeps its root, through appends and a power failure"
       == "{empty_edition}{trees.edition_3}{trees.edition_5}"
     expect send("notary", "ROOT 4\nROOT 6\n") == "ERR unpublished\nERR unpublished\n"
   })
-}
-
-test "only a caller that has signed in can append" {
-  trees.with_both_editions(() => {
-    expect_final_refusal("stranger", append_request(5, ["fir"]), "denied")
-    expect_final_refusal("guesser", "AUTH {token}x\n{append_request(5, ["fir"])}", "denied")
-    expect send("notary", "LATEST\n") == trees.edition_5
-  })
-}
-
-fn expect_sign_in_with(secret: Str) {
-  with_server(secret, () => {
-    expect send("registry", "AUTH {secret}\n") == "OK\n"
-    expect append(0, ["ash", "birch", "cedar"]) == trees.edition_3
-  })
-}
-
-test "a token can be several words" { expect_sign_in_with("correct horse battery staple") }
-
-test "a token can fill its line" { expect_sign_in_with("x".repeat(1_019)) }
-
-test "every word and space in a token counts" {
-  with_server("correct horse", () => {
-    attempt = each("correct", "horse", "correcthorse", "correct  horse", "correct horse x")
-    expect_final_refusal("guesser", "AUTH {attempt}\n", "denied")
-  })
-}
-
-// Each kind of thing that TOKENS allows inside a token, where a comma or a quote needs its JSON
-// form.
-type Symbol = u8 where '!' <= it <= '~' and it != ',' and it != '"'
-type TokenPart = symbol(Symbol) | space | accent | keyword
-type TokenParts = List<TokenPart> where it.size <= 40
-
-test "a token signs in, whatever characters it has" (
-  first: Symbol,
-  parts: TokenParts,
-  last: Symbol,
-) {
-  middle = parts.map(part => match part {
-    :symbol(byte) => "{Char(byte)}"
-    :space => " "
-    :accent => "é"
-    :keyword => "AUTH"
-  })
-
-  expect_sign_in_with("{Char(first)}{middle.join("")}{Char(last)}")
-}
-
-test "a public address gets 30 tries at a short token, and can't lock out a long one" {
-  with_server(() => {
-    for n in 0..30 { expect try_token("8.8.4.4", "guess-{n}") == "ERR denied" }
-
-    expect try_token("8.8.4.4", "guess") == "ERR busy"
-    expect try_token("8.8.8.8", "guess") == "ERR denied"
-    expect try_token("8.8.4.4", "{token}x") == "ERR denied"
-    expect try_token("8.8.4.4", token) == "OK"
-    wait(2s)
-    expect try_token("8.8.4.4", "guess") == "ERR denied"
-  })
-}
-
-test "a local or private address gets any number of tries" {
-  with_server(() => {
-    address = each("127.0.0.1", "192.168.0.7")
-    for n in 0..40 { expect try_token(address, "guess-{n}") == "ERR denied" }
-  })
-}
-
-test "a token never reaches a reply, the log or the disk" {
-  trees.with_both_editions(() => {
-    expect_final_refusal("prefix", "AUTH {token[..token.size - 1]}\n", "denied")
-    expect_final_refusal("longer", "AUTH {token}x\n", "denied")
-    expect_final_refusal("misspelled", "AUHT {token}\n", "syntax")
-    set_disk_fault(:full)
-    expect_final_refusal("registry", append_request(5, ["fir"]), "down")
-
-    // The first of each pair shows that the search would find it.
-    log = scenarios.server_log(0).join("\n")
-    expect log.contains("registry") and not log.contains(token)
-    expect count_writes_containing("dogwood") > 0 and count_writes_containing(token) == 0
-  })
-}
-
-test "a server without tokens lets nobody append" {
-  with_server(secret: none, () => { expect_final_refusal("registry", "AUTH {token}\n", "denied") })
 }
 
 test "an append that is repeated, or that skips ahead, adds nothing" {
@@ -1146,27 +984,6 @@ test "an edition is called unpublished or diverged before older, and the caller 
     expect send("notary", "CONFIRM EDITION 13 04cde4be8a10dbcd\n") == "ERR diverged\n"
     expect send("notary", "CONFIRM {deeds.edition_13}") == "ERR older\n"
     expect send("notary", "FETCH 16 1\n") == "BLOCK 16 13\n8/2 discharge\nEND\n"
-  })
-}
-
-test "a caller that closes its sending side is answered for each whole line, and no other" {
-  deeds.with_edition(17, () => {
-    socket = net.connect("127.0.0.1", public_port)
-    expect Net.write(socket, "ROOT 013\nLATEST\nLATEST") is :sent
-    Net.shutdown(socket)
-
-    var connection = listener.wrap_outgoing(socket.id(), 10s)
-    replies = "{deeds.edition_13}{deeds.edition_17}"
-    expect connection.read_exact(replies.size) == replies.bytes
-    expect connection.read_some(100) fails :closed
-  })
-}
-
-test "a wrong token closes even a connection that has signed in" {
-  deeds.with_edition(17, () => {
-    sign_in("clerk")
-    expect_final_refusal("clerk", "AUTH wrong\n{append_request(17, ["9/4 grant"])}", "denied")
-    expect send("other", "LATEST\n") == deeds.edition_17
   })
 }
 
