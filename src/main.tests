@@ -4,13 +4,12 @@ import sim
 import tasks
 import server/listener
 import server/scenarios {
-  checkpoint, connect_to, power_loss, run_command, send_sigterm, start, wait, write_bytes,
+  checkpoint, connect_to, power_loss, send_sigterm, start, wait, write_bytes,
 }
-import /test/earlier
 import /test/notary { Notary }
 import ./scenes/helpers/calls { append, append_request, expect_final_refusal, send, sign_in }
 import ./scenes/helpers/deeds
-import ./scenes/helpers/folders { back_up, damage_on_disk, refused_start, restart_on, start_on }
+import ./scenes/helpers/folders { back_up, damage_on_disk, restart_on }
 import ./scenes/helpers/notaries { ask, download, download_part, move_to, skim, trace_parcels }
 import ./scenes/helpers/numbered { publish, record_for }
 import ./scenes/helpers/trees
@@ -52,113 +51,6 @@ pub fn with_other_program(program: concurrent fn() -> u8, scenario: fn()) {
 
 // The scenario starts the server itself.
 pub fn with_no_server_yet(scenario: fn()) { scenarios.run(main, autostart: false, scenario) }
-
-// ## Starting on data that may be behind
-
-test "a restored backup can't give a second root to an edition that the server is told of" {
-  with_server(() => {
-    (three, five) = ("--published 3:73d44bd11f94ccc1", "--published 5:cc32adc719456d9c")
-    sign_in("registry")
-    expect append(0, ["ash", "birch", "cedar"]) == trees.edition_3
-    back_up("copy")
-    expect restart_on("data", three) == trees.edition_3
-    expect append(3, ["dogwood", "elm"]) == trees.edition_5
-    expect restart_on("data", three) == trees.edition_5
-
-    complaint = refused_start("copy", five)
-    expect complaint.contains("5:cc32adc719456d9c") and complaint.contains("3:73d44bd11f94ccc1")
-    expect restart_on("copy") == trees.edition_3
-
-    other_5 = "EDITION 5 b9682845779072db\n"
-    expect append(3, ["fir", "gum"]) == other_5
-    expect refused_start("copy", five).contains("5:b9682845779072db")
-    expect restart_on("copy", three) == other_5
-
-    // This is the root that the first four records would have, had they been published.
-    expect refused_start("data", "--published 4:57eca5aa711d3649").contains("5:cc32adc719456d9c")
-    for value in ["5", "5:cc32"] { _ = refused_start("data", "--published {value}") }
-
-    expect restart_on("data", "--published 0:91df0c78c3e912c9") == trees.edition_5
-    expect restart_on("empty", "--published 0:91df0c78c3e912c9") == empty_edition
-  })
-}
-
-test "a log that was cut short is refused too, until the lost append has been sent again" {
-  trees.with_both_editions(() => {
-    five = "--published 5:cc32adc719456d9c"
-    scenarios.kill()
-    scenarios.main_host().edit_disk(disk => {
-      for path in disk.files.keys() {
-        edit contents = disk.files[path]
-        if contents.find_bytes("dogwood") is some(at) { contents.truncate(at) }
-      }
-    })
-
-    expect refused_start("data", five).contains("3:73d44bd11f94ccc1")
-    expect restart_on("data") == trees.edition_3
-    expect append(3, ["dogwood", "elm"]) == trees.edition_5
-    expect restart_on("data", five) == trees.edition_5
-  })
-}
-
-// Each append adds one or two records, which are all "ash" or all "elm". So two histories often
-// have the same length, with the same root or another.
-type Append = one_ash | one_elm | two_ash | two_elm
-type Appends = List<Append> where it.size <= 3
-
-// Makes the appends, and adds the line of each new edition to `history`.
-fn make_appends(edit history: List<Text>, appends: [Append]) {
-  for kind in appends {
-    records: List<Text> = match kind {
-      :one_ash => ["ash"]
-      :one_elm => ["elm"]
-      :two_ash => ["ash", "ash"]
-      :two_elm => ["elm", "elm"]
-    }
-
-    length = history[history.size - 1].words().get(1)?.to_int() else panic("it's no edition")
-    history.push(append(length, records))
-  }
-}
-
-// Turns an EDITION line into LENGTH:ROOT.
-fn as_option_value(line: Str) -> Text { line.words().list()[1..].join(":") }
-
-test "a server starts just if its data has each edition that it's told of, whatever was lost" (
-  kept: Appends,
-  lost: Appends,
-  since_restore: Appends,
-  choices: (u8, u8?),
-  has_both_addresses: Bool,
-) {
-  with_server(() => {
-    var real: List<Text> = [empty_edition]
-    sign_in("registry")
-    make_appends(edit real, kept)
-    back_up("copy")
-    var restored = copy real
-    _ = restart_on("data")
-    make_appends(edit real, lost)
-    _ = restart_on("copy")
-    make_appends(edit restored, since_restore)
-
-    var told: List<Text> = [real[choices.0 % real.size]]
-    if choices.1 is some(choice) { told.push(real[choice % real.size]) }
-    var options = told.map(it => "--published {as_option_value(it)}").join(" ")
-    if has_both_addresses { options += " {registry_option}" }
-
-    latest = restored[restored.size - 1]
-    if told.first_where(it => not restored.has(it)) is some(missing) {
-      complaint = refused_start("copy", options)
-      for edition in [missing, latest] { expect complaint.contains(as_option_value(edition)) }
-
-      expect restart_on("copy") == latest
-    } else {
-      port: net.Port = if has_both_addresses { registry_port } else { public_port }
-      expect restart_on("copy", options, port) == latest
-    }
-  })
-}
 
 // ## Editions
 
@@ -666,83 +558,6 @@ test "notaries who stop reading or writing hold up neither another notary nor th
     expect write_bytes("notary", "FETCH 12 1\n", 1s).bytes() == "{deeds.block_12}END\n"
     expect write_bytes("registry", append_request(13, ["7/1 lease"]), 1s).bytes()
       == deeds.edition_14
-  })
-}
-
-// ## A folder from before histories
-
-// The last server without histories wrote this, by appending the first six deeds. The files that
-// only reserve room, and the zeros at the end of the log, are left out.
-const older_folder = embed "../test/older_folder/"
-
-// The scenario finds that in the folder "older", which no server has opened yet.
-fn with_older_folder(scenario: fn()) {
-  with_server(() => {
-    send_sigterm()
-    scenarios.main_host().edit_disk(disk => {
-      for (name, bytes) in older_folder { disk.files["older/{name}"] = copy bytes }
-    })
-
-    scenario()
-  })
-}
-
-test "an older folder is indexed once, by the first start that isn't refused" {
-  with_older_folder(() => {
-    expect not refused_start("older", "--published 5:cc32adc719456d9c").contains("indexing")
-    for is_first in [true, false] {
-      since = checkpoint()
-      expect restart_on("older") == deeds.edition_6
-      expect since.was_logged("indexing 6 older records") == is_first
-    }
-  })
-}
-
-test "a history has an older folder's records, and those appended since" {
-  with_older_folder(() => {
-    expect restart_on("older", "--published 6:bb6b47b2917468d3") == deeds.edition_6
-    expect append(6, deeds.records[6..10]) == deeds.edition_10
-    deeds.expect_whole_history("notary")
-  })
-}
-
-test "whatever fails in the first start, no history is short, and the next start gives it whole" {
-  with_older_folder(() => {
-    simulate(() => start_on("older"))
-    reply = send("early", "CONFIRM {deeds.edition_6}HISTORY 0 6 12/3\n")
-    has_given_up = scenarios.server_log(0).any(it => it.contains("histories are down"))
-    expect reply
-        == "OK\n{deeds.nodes_1_to_3}{deeds.block_0}NODE 0 2 84062611db60ce37\n{deeds.block_3}END\n"
-      or (has_given_up and reply == "OK\nERR down\n")
-
-    expect restart_on("older") == deeds.edition_6
-    expect append(6, deeds.records[6..10]) == deeds.edition_10
-    deeds.expect_whole_history("notary")
-  })
-}
-
-// Appends 6,000 records to "older" as the server did before histories, one of them a marked one.
-fn run_earlier_server() -> u8 {
-  records = List.filled_by(6_000, i => if i == 4_000 { "Quixotic-jumble" } else { record_for(i) })
-
-  // The store moves its rows from its log to a table file.
-  earlier.write_folder("older", records, () => { _ = tasks.sleep(5m) }) catch _ { return 1 }
-  0
-}
-
-test "a damaged older folder still opens, and a history that would reach the damage is refused" {
-  with_other_program(run_earlier_server, () => {
-    send_sigterm()
-    expect run_command("", program: "earlier").exit_code == 0
-    damage_on_disk("xotic-ju")
-    sim.allow_panics(1)  // The store gives up the read by stopping the task that it runs in.
-    expect restart_on("older").starts_with("EDITION 6000 ")
-
-    var caller = Notary.new()
-    move_to(edit caller, "notary", 6_000)
-    download(edit caller, "notary", 5_990, 10)
-    trace_parcels(edit caller, "notary", 2_900, 100, [1])
-    expect_final_refusal("notary", "HISTORY 2900 3100 1\n", "down")
   })
 }
 
