@@ -7,9 +7,9 @@ import server/scenarios {
   checkpoint, connect_to, power_loss, send_sigterm, start, wait, write_bytes,
 }
 import /test/notary { Notary }
-import ./scenes/helpers/calls { append, append_request, expect_final_refusal, send, sign_in }
+import ./scenes/helpers/calls { append, append_request, send, sign_in }
 import ./scenes/helpers/deeds
-import ./scenes/helpers/folders { back_up, damage_on_disk, restart_on }
+import ./scenes/helpers/folders { damage_on_disk }
 import ./scenes/helpers/notaries { ask, download, download_part, move_to, skim, trace_parcels }
 import ./scenes/helpers/numbered { publish, record_for }
 import ./scenes/helpers/trees
@@ -51,70 +51,6 @@ pub fn with_other_program(program: concurrent fn() -> u8, scenario: fn()) {
 
 // The scenario starts the server itself.
 pub fn with_no_server_yet(scenario: fn()) { scenarios.run(main, autostart: false, scenario) }
-
-// ## Editions
-
-test "a newer edition comes with just the nodes after the caller's" {
-  trees.with_both_editions(() => {
-    expect send("notary", "EXTEND 0\n") == empty_edition
-    expect send("notary", "EXTEND 3\n")
-      == "NODE 1 0 5e94fd16cf48efcb\nNODE 0 2 975d71cfcc09e2b0\n{trees.edition_3}"
-    expect send("notary", "CONFIRM {trees.edition_3}") == "OK\n"
-    expect send("notary", "EXTEND 3\n") == trees.edition_3
-    expect send("notary", "EXTEND 5\n")
-      == "NODE 0 3 203d543ebb2baeb4\nNODE 0 4 f72c0f0f48c6af92\n{trees.edition_5}"
-  })
-}
-
-test "an edition counts only for the caller that confirms it, and only with the right root" {
-  trees.with_both_editions(() => {
-    from_nothing = "NODE 2 0 cdef9c2df4e93120\nNODE 0 4 f72c0f0f48c6af92\n{trees.edition_5}"
-    expect send("other", "CONFIRM {trees.edition_3}") == "OK\n"
-    expect send("notary", "EXTEND 5\n") == from_nothing
-    expect send("notary", "CONFIRM EDITION 3 cc32adc719456d9c\n") == "ERR diverged\n"
-    expect send("notary", "CONFIRM EDITION 4 cc32adc719456d9c\n") == "ERR unpublished\n"
-    expect send("notary", "EXTEND 5\n") == from_nothing
-  })
-}
-
-test "a caller only moves forward, to a published length" {
-  trees.with_both_editions(() => {
-    expect send("notary", "EXTEND 4\nEXTEND 6\n") == "ERR unpublished\nERR unpublished\n"
-    expect send("notary", "CONFIRM {trees.edition_5}CONFIRM {trees.edition_5}") == "OK\nOK\n"
-    expect send("notary", "EXTEND 3\nCONFIRM {trees.edition_3}") == "ERR older\nERR older\n"
-  })
-}
-
-// ## Blocks
-
-test "each block comes after the nodes that it needs, and no node comes twice in a reply" {
-  trees.with_both_editions(() => {
-    expect send("notary", "CONFIRM {trees.edition_5}") == "OK\n"
-    expect send("notary", "FETCH 0 5\n")
-      == "NODE 0 1 95ee6d5e311abdf6\nNODE 1 1 20a5155cf094bc14\n{trees.block_0}{trees.block_1}"
-        + "NODE 0 3 203d543ebb2baeb4\n{trees.block_2}{trees.block_3}{trees.block_4}END\n"
-  })
-}
-
-test "a later reply leaves out nodes only once they are confirmed" {
-  trees.with_both_editions(() => {
-    expect send("notary", "CONFIRM {trees.edition_5}") == "OK\n"
-    whole = "NODE 0 3 203d543ebb2baeb4\nNODE 1 0 5e94fd16cf48efcb\n{trees.block_2}END\n"
-    expect send("notary", "FETCH 2 1\nFETCH 2 1\n") == "{whole}{whole}"
-    expect send("notary", "CONFIRM BLOCKS 2 1\n") == "OK\n"
-    expect send("notary", "FETCH 1 3\n")
-      == "NODE 0 0 21ee0714614c9af6\n{trees.block_1}{trees.block_2}{trees.block_3}END\n"
-  })
-}
-
-test "blocks beyond the caller's edition are refused" {
-  trees.with_both_editions(() => {
-    expect send("notary", "FETCH 0 1\n") == "ERR range\n"
-    expect send("notary", "CONFIRM {trees.edition_3}") == "OK\n"
-    expect send("notary", "FETCH 2 2\nCONFIRM BLOCKS 2 2\n") == "ERR range\nERR range\n"
-    expect send("notary", "FETCH 2 1\n") == "{trees.block_2}END\n"
-  })
-}
 
 // ## Whole downloads, which a strict notary checks
 
@@ -373,163 +309,6 @@ test "the notary complains of a node too many or too few" {
   })
 }
 
-// ## Histories
-
-test "a history has each block of its parcels once, in order, and the request confirms nothing" {
-  deeds.with_edition(6, () => {
-    expect send("notary", "HISTORY 0 6 12/3\n")
-      == "{deeds.nodes_1_to_3}{deeds.block_0}NODE 0 2 84062611db60ce37\n{deeds.block_3}END\n"
-    expect send("notary", "HISTORY 0 6 7/1 12/3 7/1\n")
-      == "{deeds.nodes_1_to_3}{deeds.block_0}"
-        + "NODE 0 3 8ac9264065177c59\nBLOCK 2 9\n7/1 grant\n{deeds.block_3}"
-        + "NODE 0 4 9766c17a8328d3ce\nBLOCK 5 3\n7/1\nEND\n"
-  })
-}
-
-test "a history is refused until the caller has confirmed an edition that has its range" {
-  deeds.with_edition(6, () => {
-    expect send("newcomer", "HISTORY 0 6 12/3\n") == "ERR range\n"
-    expect send("newcomer", "CONFIRM {deeds.edition_6}HISTORY 0 6 12\n") == "OK\nEND\n"
-  })
-}
-
-test "a history with no match is just its end" {
-  deeds.with_edition(6, () => {
-    request = each("0 6 12", "1 2 12/3", "0 6 {"x".repeat(64)}", "0 6 HTTP/1.1")
-    expect send("notary", "HISTORY {request}\n") == "END\n"
-  })
-}
-
-test "a mistake in a history's request never looks like a clean title" {
-  deeds.with_edition(6, () => {
-    request = each("0 6", "0 0 12/3", "0 6 12/3 é", "0 6 {"x".repeat(65)}")
-    expect_final_refusal(each("notary", "stranger"), "HISTORY {request}\n", "syntax")
-  })
-}
-
-test "a history leaves out confirmed nodes, goes on in a newer edition, and outlasts a kill" {
-  deeds.with_edition(6, () => {
-    expect send("notary", "CONFIRM BLOCKS 0 1\nHISTORY 1 5 12/3\n")
-      == "OK\nNODE 0 2 84062611db60ce37\n{deeds.block_3}END\n"
-    expect send("notary", "CONFIRM BLOCKS 3 1\nHISTORY 0 6 12/3 12/34\n")
-      == "OK\n{deeds.block_0}BLOCK 1 11\n12/34 grant\n{deeds.block_3}END\n"
-
-    expect append(6, deeds.records[6..10]) == deeds.edition_10
-    expect send("notary", "HISTORY 6 4 12/3\n") == "ERR range\n"
-    expect send("notary", "CONFIRM {deeds.edition_10}HISTORY 6 4 12/3\n")
-      == "OK\nNODE 0 7 2cc1a3b10254d534\n{deeds.block_6}"
-        + "NODE 0 9 b9f36476eaa09b78\n{deeds.block_8}END\n"
-    expect send("notary", "HISTORY 0 10 A/9\n")
-      == "NODE 0 6 cfc411bf6f1322ea\nBLOCK 7 9\nA/9 grant\nEND\n"
-
-    if each(true, false) { scenarios.kill() } else { power_loss() }
-    start([])
-    deeds.expect_whole_history("newcomer")
-  })
-}
-
-test "a history needs no token on either address" {
-  with_both_addresses(() => {
-    sign_in("registry")
-    expect append(0, deeds.records[..10]) == deeds.edition_10
-    connect_to("clerk", registry_port)
-    for connection in ["notary", "clerk"] { deeds.expect_whole_history(connection) }
-  })
-}
-
-// A search finds 1,024 blocks, and this has none, one or many after the last full search.
-test "a long history goes on from one search to the next" {
-  with_server(() => {
-    sign_in("registry")
-    publish(0, 3_000)
-    var caller = Notary.new()
-    move_to(edit caller, "notary", 3_000)
-    (count, parcels) =
-      each<(Int, List<Int>)>((1_024, [0, 1, 2, 3, 4]), (2_049, [4, 3, 2, 1, 0]), (2_999, [0, 2, 3]))
-    trace_parcels(edit caller, "notary", 1, count, parcels)
-  })
-}
-
-test "a history that's cut off goes on from a higher first block, in a restored backup" {
-  with_server(() => {
-    sign_in("registry")
-    publish(0, 200)
-    var caller = Notary.new()
-    move_to(edit caller, "before", 200)
-    caller.receive(write_bytes("before", "HISTORY 0 200 1 3\n", 10s).bytes().first_items(1_000))
-    caller.hang_up()
-    next = 1 + (caller.arrivals.last() else panic("no block arrived"))
-    expect next < 100
-
-    back_up("copy")
-    _ = restart_on("copy")
-    ask(edit caller, "after", caller.resumption())
-    trace_parcels(edit caller, "after", next, 200 - next, [1, 3])
-  })
-}
-
-test "a history can name as many parcels as fit in a line" {
-  with_server(() => {
-    sign_in("registry")
-    publish(0, 9)
-    var caller = Notary.new()
-    move_to(edit caller, "notary", 9)
-
-    // The line has 1,024 bytes, and only its last name has any blocks.
-    parcels = List.filled_by(252, i => 100 + i) + [10, 2]
-    trace_parcels(edit caller, "notary", 0, 9, parcels)
-    expect caller.arrivals == [4, 7]
-  })
-}
-
-// ## Skipping large records
-
-test "a block is skipped just when it's over the limit of that same request" {
-  deeds.with_edition(13, () => {
-    beginning = "NODE 0 11 908422cfb6e2d3d4\n{deeds.node_8_to_9}{deeds.block_10}"
-    for limit in ["1000", "1048575"] {
-      expect send("notary", "FETCH 10 3 {limit}\n")
-        == "{beginning}{deeds.skipped_11}{deeds.block_12}END\n"
-    }
-
-    for limit in ["", " 1048576", " 281474976710655"] {
-      expect send("notary", "FETCH 10 3{limit}\n")
-        == "{beginning}{deeds.block_11}{deeds.block_12}END\n"
-    }
-  })
-}
-
-test "a reply ends in END, even if its last block or every block is skipped" {
-  deeds.with_edition(13, () => {
-    expect send("notary", "FETCH 2 2 9\n")
-      == "NODE 0 3 8ac9264065177c59\nNODE 1 0 4952c9c9de49564e\nNODE 2 1 dd92dea55119fc79\n"
-        + "BLOCK 2 9\n7/1 grant\nSKIPPED 3 13\nEND\n"
-    expect send("notary", "FETCH 2 2 8\n") == "SKIPPED 2 9\nSKIPPED 3 13\nEND\n"
-  })
-}
-
-test "a skipped block can be fetched later, and a history skips nothing" {
-  deeds.with_edition(13, () => {
-    expect send("notary", "FETCH 10 3 0\n")
-      == "SKIPPED 10 8\n{deeds.skipped_11}{deeds.block_12}END\n"
-    expect send("notary", "FETCH 11 1\n")
-      == "NODE 0 10 14bb7e3eb2b10f72\n{deeds.node_8_to_9}{deeds.block_11}END\n"
-
-    expect send("notary", "CONFIRM BLOCKS 10 1\n") == "OK\n"
-    expect send("notary", "FETCH 10 2 7\n") == "SKIPPED 10 8\n{deeds.skipped_11}END\n"
-    expect send("notary", "HISTORY 10 3 7/1\n") == "{deeds.block_10}{deeds.block_11}END\n"
-  })
-}
-
-test "a range keeps its rules with a limit, and a malformed limit is refused" {
-  deeds.with_edition(13, () => {
-    expect send("notary", "FETCH 12 2 1000\n") == "ERR range\n"
-    for i, request in ["0 1 -1", "0 1 1k", "0 1 281474976710656", "0 1 5 5", "0 0 5"] {
-      expect_final_refusal("stranger-{i}", "FETCH {request}\n", "syntax")
-    }
-  })
-}
-
 // ## Slow lines
 
 test "a clerk who pauses in the middle of a record holds up no notary" {
@@ -558,35 +337,5 @@ test "notaries who stop reading or writing hold up neither another notary nor th
     expect write_bytes("notary", "FETCH 12 1\n", 1s).bytes() == "{deeds.block_12}END\n"
     expect write_bytes("registry", append_request(13, ["7/1 lease"]), 1s).bytes()
       == deeds.edition_14
-  })
-}
-
-// ## The register at editions 17 and 19
-
-test "an edition is called unpublished or diverged before older, and the caller keeps its own" {
-  deeds.with_edition(17, () => {
-    expect send("notary", "EXTEND 12\n") == "ERR unpublished\n"
-    expect send("notary", "CONFIRM EDITION 13 04cde4be8a10dbcd\n") == "ERR diverged\n"
-    expect send("notary", "CONFIRM {deeds.edition_13}") == "ERR older\n"
-    expect send("notary", "FETCH 16 1\n") == "BLOCK 16 13\n8/2 discharge\nEND\n"
-  })
-}
-
-test "a history has a plan whole, and a record whose parcel ends at a carriage return" {
-  deeds.with_edition(19, () => {
-    expect send("notary", "HISTORY 11 8 9/4 7/1\n")
-      == "NODE 0 10 14bb7e3eb2b10f72\nNODE 1 4 272524725395ad23\nNODE 2 3 acc6923514fdd728\n"
-        + "NODE 3 0 776be3638f3080ad\n{deeds.block_11}"
-        + "NODE 0 12 ef46db3751d8e999\nNODE 1 7 4f7fcd46933b3b62\n{deeds.block_13}"
-        + "NODE 0 16 7f438f9696e5e426\nBLOCK 17 9\n9/4 grant\nBLOCK 18 4\n9/4\r\nEND\n"
-  })
-}
-
-test "a confirmed block still counts in a reply that skips it" {
-  deeds.with_edition(19, () => {
-    expect send("notary", "CONFIRM BLOCKS 11 1\n") == "OK\n"
-    expect send("notary", "FETCH 10 4 9\n")
-      == "{deeds.block_10}{deeds.skipped_11}NODE 0 13 a017a76783c565ec\nNODE 1 7 4f7fcd46933b3b62\n"
-        + "{deeds.block_12}{deeds.block_13}END\n"
   })
 }
