@@ -1,5 +1,5 @@
 // Runs the built server at each of its limits, with many callers, and through a kill. Tests of
-// behavior, races and failures are in src/main.tests.
+// behavior, races and failures are in src/scenes/.
 //
 // It's run in an empty folder, with the program's path in PROGRAM and a free port in PORT. The
 // registry's own address is at the port after that.
