@@ -2,7 +2,7 @@
 # Takes, checks and restores a backup, by running the commands under "Backups" in README.md. Only
 # the ports and the edition to restore are changed.
 #
-# It's run as run.stet is.
+# It's run as helpers/program.stet describes.
 set -eu
 trap 'kill $(jobs -p) 2> /dev/null || true' EXIT
 

@@ -1,13 +1,12 @@
 // Runs the built server with every public place taken by a busy notary, and times the registry.
-//
-// It's run as run.stet is.
 import exec
 import net
-import settings
 import tasks
 import server/listener
+import ./helpers/calls
+import ./helpers/crowding
+import ./helpers/program
 import ./notary { Notary }
-import ./run
 
 const length = 3_000
 
@@ -44,7 +43,7 @@ fn wait_for_replies() {
 fn check_prompt_append(port: net.Port, after: Int) {
   records = List.filled_by(3_000, _ => Random.bytes(2_796))
   began = Clock.monotonic()
-  run.with_registry(port + 1, registry => run.append_records(edit registry, after, records))
+  calls.with_registry(port + 1, registry => calls.append_records(edit registry, after, records))
   if Clock.monotonic() - began >= 10s { panic("the append took 10 seconds or more") }
 }
 
@@ -57,16 +56,16 @@ fn check_crowd(
   requests: [Text],
 ) {
   limit = exec.ResourceLimit { resource: :files, soft: 20_000, hard: 20_000 }
-  options = run.registry_option(port) + ["--data", "data-{Random.below(1 << 48)}"]
-  server =
-    run.try_to_start(port, memory, options, [limit], :inherit) else panic("the server didn't start")
+  options = program.registry_option(port) + ["--data", "data-{Random.below(1 << 48)}"]
+  server = program.try_to_start(port, memory, options, [limit], :inherit)
+    else panic("the server didn't start")
 
-  run.with_registry(port + 1, registry => run.append_records(edit registry, 0, records))
-  notaries = run.fill_from_own_addresses(port)
+  calls.with_registry(port + 1, registry => calls.append_records(edit registry, 0, records))
+  notaries = crowding.fill_from_own_addresses(port)
   if notaries.size < place_count { panic("the notaries have lost places") }
   for socket in notaries {
     var connection = listener.wrap_outgoing(socket.id(), 60s), caller = Notary.new()
-    run.move_to(edit caller, edit connection, records.size)
+    calls.move_to(edit caller, edit connection, records.size)
   }
 
   with Replies = ByteCount {} {
@@ -88,7 +87,7 @@ fn check_crowd(
 }
 
 fn main() {
-  port = settings.port("PORT") else panic("PORT isn't set")
+  port = program.free_port()
   deeds = List.filled_by(length, i => "deed {i}".into_bytes())
   empty_history = "HISTORY 0 {length} {List.filled_by(240, i => "{100 + i}").join(" ")}\n"
   check_crowd(port, "4G", 486, deeds, [empty_history])

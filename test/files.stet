@@ -1,17 +1,16 @@
 // Runs the built server with a low limit on open files, which the callers and the store share.
-//
-// It's run as run.stet is.
 import exec
 import io
 import net
-import settings
 import tasks
-import ./run { fill_from_own_addresses, registry_option, stop_server }
+import ./helpers/calls
+import ./helpers/crowding { fill_from_own_addresses }
+import ./helpers/program { registry_option, stop_server }
 
 // With this much memory, it's the limit on files that decides the number of places.
 fn try_to_start(port: net.Port, max_files: Int, options: [Text]) -> exec.Child? {
   limit = exec.ResourceLimit { resource: :files, soft: max_files, hard: max_files }
-  run.try_to_start(port, "8G", options, [limit], :file("log", :truncate))
+  program.try_to_start(port, "8G", options, [limit], :file("log", :truncate))
 }
 
 fn start_server(port: net.Port, max_files: Int, options: [Text]) -> exec.Child {
@@ -24,8 +23,8 @@ fn has_warned() -> Bool {
 
 // Each append is eight plans of 1 MiB, which don't compress.
 fn append_plans(port: net.Port, count: Int) {
-  run.with_registry(port + 1, registry => {
-    for _ in 0..count { run.append_largest(edit registry, 8) }
+  calls.with_registry(port + 1, registry => {
+    for _ in 0..count { calls.append_largest(edit registry, 8) }
   })
 }
 
@@ -89,11 +88,11 @@ fn check_warning_at_startup(port: net.Port) {
 fn check_warning_on_growth(port: net.Port) {
   server = start_server(port, 64, registry_option(port) + ["--data", "outgrown"])
   if has_warned() { panic("the server warned of an empty register") }
-  run.with_registry(port + 1, registry => {
+  calls.with_registry(port + 1, registry => {
     var length = 0
     while not has_warned() {
       if length > 5_000 { panic("the register never outgrew the limit") }
-      registry.send(concat(["APPEND {length} 1\n1048576\n", Random.bytes(1 << 20), "\n"]))
+      registry.send(calls.append_request(length, [Random.bytes(1 << 20)]))
       is_refused = not registry.read_line(100).starts_with("EDITION ")
       if is_refused and not has_warned() { panic("an append was refused, with no warning") }
       length += 1
@@ -104,7 +103,7 @@ fn check_warning_on_growth(port: net.Port) {
 }
 
 fn main() {
-  port = settings.port("PORT") else panic("PORT isn't set")
+  port = program.free_port()
   for max_files in [128, 300, 1_024, 2_500] {
     check_places(port, max_files, [])
     check_places(port, max_files, registry_option(port))

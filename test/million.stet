@@ -1,14 +1,12 @@
 // Starts the built server, with little memory, on a million records that an earlier one appended.
 // That first start is killed partway, and the next has to give whole histories, and quickly.
-//
-// It's run as run.stet is.
 import exec
-import settings
 import tasks
 import server/listener
 import ./earlier
+import ./helpers/calls { ask, move_to }
+import ./helpers/program
 import ./notary { Notary }
-import ./run { ask, move_to }
 
 const length = 1_000_000
 const sought = List.filled_by(10, i => 100_000 * i + 777)  // the blocks of the parcel 12/3
@@ -71,17 +69,17 @@ fn check_speed(edit connection: listener.Connection) {
 }
 
 fn main() {
-  port = settings.port("PORT") else panic("PORT isn't set")
+  port = program.free_port()
   earlier.write_folder("data", List.filled_by(length, record_for), () => {})
-  kill_while_indexing(run.server_command(port, []))
+  kill_while_indexing(program.server_command(port, []))
 
-  server = run.start_server(port, "256M")
-  run.with_connection(port, connection => check_history(edit connection, "12/3", sought))
-  run.with_connection(port, connection => check_speed(edit connection))
-  run.with_connection(port, connection => {
+  server = program.start_server(port, "256M")
+  calls.with_connection(port, connection => check_history(edit connection, "12/3", sought))
+  calls.with_connection(port, connection => check_speed(edit connection))
+  calls.with_connection(port, connection => {
     check_history(edit connection, "estate", List.filled_by(length / 2, i => 2 * i))
   })
 
-  run.with_registry(port, registry => run.append_every_shape(edit registry))
-  run.stop_server(server)
+  calls.with_registry(port, registry => calls.append_every_shape(edit registry))
+  program.stop_server(server)
 }

@@ -1,18 +1,18 @@
 // Runs the built server at each of its limits, with many callers, and through a kill. Tests of
 // behavior, races and failures are in src/scenes/.
-//
-// It's run in an empty folder, with the program's path in PROGRAM and a free port in PORT. The
-// registry's own address is at the port after that.
-import codec
 import exec
 import net
-import settings
-import sockets { Sockets }
 import tasks
 import server/listener
+import ./helpers/calls {
+  append_every_shape, append_largest, append_records, append_request, ask, connect_from,
+  expect_close, expect_line, latest_length, move_to, receive_replies, with_connection,
+  with_registry,
+}
+import ./helpers/crowding { fill_from_own_addresses }
+import ./helpers/program { registry_option, server_command, start_server, stop_server, token }
 import ./notary { Notary }
 
-const token: Literal = "a-token-for-this-script"
 const small_count = 210_000  // The register has this many small records, and then eight large ones.
 const length = small_count + 8
 
@@ -22,109 +22,12 @@ fn record_for(block: Int) -> Text {
   if block % 4 == 1 { "{(block * 7_919 % small_count).zero_pad(64)} grant" } else { "deed {block}" }
 }
 
-pub fn server_command(port: net.Port, options: [Text]) -> exec.Command {
-  program = Env.get("PROGRAM") else panic("PROGRAM isn't set")
-  exec.any_program(program, ["--listen", "127.0.0.1:{port}"] + options)
-}
-
-pub fn start_server(port: net.Port, memory: Setting = "1G", options: [Text] = []) -> exec.Child {
-  try_to_start(port, memory, options, [], :inherit) else panic("the server didn't start")
-}
-
-// Returns none if the server exits without listening.
-pub fn try_to_start(
-  port: net.Port,
-  memory: Setting,
-  options: [Text],
-  take limits: List<exec.ResourceLimit>,
-  take log: exec.Stdio,
-) -> exec.Child? {
-  command = server_command(port, options)
-  variables = [
-    exec.EnvVar { name: "TOKENS", value: "registry:{token}" },
-    exec.EnvVar { name: "STET_MEMORY", value: memory },
-  ]
-  :started(server) = exec.start(command, exec.Start {
-    output: :pipe,
-    error: log,
-    settings: variables,
-    limits,
-  }) else panic("the server can't be run")
-
-  if Exec.stream(server, :output)?.next() is none { return none }
-  server
-}
-
-pub fn registry_option(port: net.Port) -> List<Text> {
-  ["--listen-registry", "127.0.0.1:{port + 1}"]
-}
-
-pub fn stop_server(take server: exec.Child) {
-  if exec.stop(server, :term, 10s) is not :exited(0) { panic("the server didn't stop cleanly") }
-}
-
-pub fn with_connection<E>(port: net.Port, talk: fn(edit listener.Connection) fails E) {
-  socket = net.connect("127.0.0.1", port)
-  var connection = listener.wrap_outgoing(socket.id(), 60s)
-  talk(edit connection)
-}
-
-pub fn with_registry<E>(port: net.Port, talk: fn(edit listener.Connection) fails E) {
-  with_connection(port, connection => {
-    connection.send("AUTH {token}\n")
-    expect_line(edit connection, "OK")
-    talk(edit connection)
-  })
-}
-
-// Connects from the nth of this machine's addresses.
-pub fn connect_from(n: Int, port: net.Port) -> net.Conn {
-  :ok(socket) = Sockets.open(:ipv4) else panic("there's no socket to be had")
-  host = net.any_host("127.0.{n / 250}.{n % 250 + 1}")
-  if Sockets.bind(socket, host, 0) is not :done { panic("can't bind") }
-  if Sockets.connect(socket, "127.0.0.1", port) is not :connected { panic("can't connect") }
-  socket
-}
-
-fn expect_line(edit connection: listener.Connection, beginning: Str) {
-  line = connection.read_line(100).utf8_lossy()
-  if not line.starts_with(beginning) { panic("expected {beginning}, and got {line}") }
-}
-
-fn expect_close(edit connection: listener.Connection) {
-  _ = connection.read_some(100) catch :closed { return }
-  panic("the connection is still open")
-}
-
-pub fn append_records(edit connection: listener.Connection, after: Int, records: [List<u8>]) {
-  var request = concat(["APPEND {after} {records.size}\n"])
-  for record in records { request.extend(concat(["{record.size}\n", record, "\n"])) }
-
-  connection.send(request)
-  expect_line(edit connection, "EDITION {after + records.size} ")
-}
-
 fn append(edit connection: listener.Connection, after: Int, count: Int) {
   append_records(
     edit connection,
     after,
     List.filled_by(count, i => record_for(after + i).into_bytes()),
   )
-}
-
-fn receive_replies(edit caller: Notary, edit connection: listener.Connection, count: Int) {
-  expected = caller.reply_count + count
-  while caller.reply_count < expected { caller.receive(connection.read_some(1 << 20)) }
-}
-
-pub fn ask(edit caller: Notary, edit connection: listener.Connection, requests: Str) {
-  connection.send(requests)
-  receive_replies(edit caller, edit connection, requests.count("\n"))
-}
-
-pub fn move_to(edit caller: Notary, edit connection: listener.Connection, edition: Int) {
-  ask(edit caller, edit connection, "EXTEND {edition}\n")
-  ask(edit caller, edit connection, caller.edition_confirmation())
 }
 
 fn download(edit caller: Notary, edit connection: listener.Connection, first: Int, count: Int) {
@@ -192,18 +95,6 @@ fn fill_up(port: net.Port, held: Int = 0) -> Int {
   connection.send("LATEST\n")
   expect_line(edit connection, "EDITION {length} ")
   count
-}
-
-// Holds connections open, each from its own address, until the server turns one away.
-pub fn fill_from_own_addresses(port: net.Port) -> List<net.Conn> {
-  var held = List<net.Conn>()
-  loop {
-    socket = connect_from(held.size, port)
-    var connection = listener.wrap_outgoing(socket.id(), 60s)
-    connection.send("LATEST\n")
-    if connection.read_line(100) == "ERR busy" { return held }
-    held.push(socket)
-  }
 }
 
 fn check_registry_gets_in(port: net.Port) {
@@ -340,6 +231,10 @@ fn check_append_waits_for_memory(port: net.Port) {
   stop_server(server)
 }
 
+fn eight_large_records(after: Int) -> List<u8> {
+  append_request(after, List.filled(8, record_for(length).into_bytes()))
+}
+
 // With less still it never fits, and in the end it's refused.
 fn check_append_gives_up(port: net.Port) {
   server = start_server(port, "64M", ["--data", "tiny"])
@@ -353,29 +248,6 @@ fn check_append_gives_up(port: net.Port) {
   })
 
   stop_server(server)
-}
-
-fn eight_large_records(after: Int) -> Text {
-  "APPEND {after} 8\n{"1048576\n{record_for(length)}\n".repeat(8)}"
-}
-
-// These add up to enough that the store writes and merges its files meanwhile.
-pub fn append_every_shape(edit registry: listener.Connection) {
-  for count in [8, 3_000, 9, 128, 8, 1_000, 3_000, 8] { append_largest(edit registry, count) }
-}
-
-// Each record has a new parcel, with the longest name.
-pub fn append_largest(edit registry: listener.Connection, count: Int) {
-  records = List.filled_by(count, _ => {
-    concat([codec.hex(Random.bytes(32)), " ", Random.bytes((8 << 20) / count - 65)])
-  })
-
-  append_records(edit registry, latest_length(edit registry), records)
-}
-
-fn latest_length(edit connection: listener.Connection) -> Int {
-  connection.send("LATEST\n")
-  connection.read_line(100).words().get(1)?.to_int() else panic("LATEST was refused")
 }
 
 // How far some downloads have got.
@@ -482,7 +354,7 @@ fn check_registry_among_busy_notaries(port: net.Port) {
 }
 
 fn main() {
-  port = settings.port("PORT") else panic("PORT isn't set")
+  port = program.free_port()
   check_registry_gets_in(port)
   check_taken_port(port)
 
