@@ -4,36 +4,22 @@ import net
 import tasks
 import server/listener
 import ./helpers/calls
-import ./helpers/crowding
+import ./helpers/crowding { Progress }
 import ./helpers/program
 import ./notary { Notary }
 
 const length = 3_000
 
-// How many bytes of replies the notaries have had.
-shared port Replies = ByteCount { add, size }
-
-type ByteCount { count: Int = 0 }
-
-fn ByteCount.add(edit self, count: Int) { @count += count }
-fn ByteCount.size(self) -> Int { @count }
-
 // Keeps 20 of these waiting until it's canceled. The reply to each has to end in END.
-fn keep_asking(socket: net.Conn, request: Str) {
-  var connection = listener.wrap_outgoing(socket.id(), 5m), tail = List<u8>()
-  connection.send(request.repeat(20))
-  loop {
-    bytes = connection.read_some(64 << 10)
-    Replies.add(bytes.size)
-    tail = tail.last_items(3) + bytes  // An END can be split between two reads.
-    connection.send(request.repeat(tail.utf8_lossy().count("END\n")))
-  }
+fn stay_busy(socket: net.Conn, request: Str) {
+  var connection = listener.wrap_outgoing(socket.id(), 5m)
+  crowding.keep_asking(edit connection, request, "END\n", 20, () => true)
 }
 
 fn wait_for_replies() {
-  before = Replies.size()
+  before = Progress.size()
   for _ in 0..600 {
-    if tasks.sleep(100ms) is :woke and Replies.size() > before { return }
+    if tasks.sleep(100ms) is :woke and Progress.size() > before { return }
   }
 
   panic("the notaries get no replies")
@@ -61,14 +47,14 @@ fn check_crowd(
     else panic("the server didn't start")
 
   calls.with_registry(port + 1, registry => calls.append_records(edit registry, 0, records))
-  notaries = crowding.fill_from_own_addresses(port)
+  notaries = crowding.fill_with_idle_callers(port)
   if notaries.size < place_count { panic("the notaries have lost places") }
   for socket in notaries {
     var connection = listener.wrap_outgoing(socket.id(), 60s), caller = Notary.new()
     calls.move_to(edit caller, edit connection, records.size)
   }
 
-  with Replies = ByteCount {} {
+  with Progress = crowding.Tally {} {
     tasks.cancel_when(
       () => {
         wait_for_replies()
@@ -76,7 +62,7 @@ fn check_crowd(
         wait_for_replies()
       },
       () => tasks.each_index(notaries.size, i => {
-        keep_asking(notaries[i], requests[i % requests.size]) catch _ {
+        stay_busy(notaries[i], requests[i % requests.size]) catch _ {
           if not tasks.is_canceled() { panic("a notary was cut off") }
         }
       }),

@@ -4,7 +4,7 @@ import io
 import net
 import tasks
 import ./helpers/calls
-import ./helpers/crowding { fill_from_own_addresses }
+import ./helpers/crowding { fill_with_idle_callers }
 import ./helpers/program { registry_option, stop_server }
 
 // With this much memory, it's the limit on files that decides the number of places.
@@ -32,7 +32,7 @@ fn append_plans(port: net.Port, count: Int) {
 fn check_idle_notaries(port: net.Port) {
   for count in [75, 1] {
     server = start_server(port, 128, registry_option(port))
-    notaries = fill_from_own_addresses(port)
+    notaries = fill_with_idle_callers(port)
     if notaries.is_empty() { panic("no notary was served") }
     append_plans(port, count)
     stop_server(server)
@@ -42,7 +42,7 @@ fn check_idle_notaries(port: net.Port) {
 // At any limit, the places are most of a quarter of it, and never more.
 fn check_places(port: net.Port, max_files: Int, options: [Text]) {
   server = start_server(port, max_files, options + ["--data", "empty"])
-  count = fill_from_own_addresses(port).size
+  count = fill_with_idle_callers(port).size
   stop_server(server)
   if count > max_files / 4 or count < max_files / 6 {
     panic("a limit of {max_files} files gave {count} places")
@@ -63,7 +63,7 @@ fn flood(port: net.Port) {
 // README.md gives this limit for a small register, so nothing that notaries do may stop an append.
 fn check_flood(port: net.Port) {
   server = start_server(port, 512, registry_option(port))
-  _notaries = fill_from_own_addresses(port)
+  _notaries = fill_with_idle_callers(port)
   tasks.cancel_when(() => append_plans(port, 50), () => flood(port))
   stop_server(server)
   if has_warned() { panic("the server called a good limit too low") }

@@ -5,11 +5,10 @@ import net
 import tasks
 import server/listener
 import ./helpers/calls {
-  append_every_shape, append_largest, append_records, append_request, ask, connect_from,
-  expect_close, expect_line, latest_length, move_to, receive_replies, with_connection,
-  with_registry,
+  append_every_shape, append_largest, append_records, append_request, ask, expect_close,
+  expect_line, latest_length, move_to, receive_replies, with_connection, with_registry,
 }
-import ./helpers/crowding { fill_from_own_addresses }
+import ./helpers/crowding { fill_quota, fill_with_idle_callers, keep_asking, Progress }
 import ./helpers/program { registry_option, server_command, start_server, stop_server, token }
 import ./notary { Notary }
 
@@ -58,15 +57,10 @@ fn check_long_skipping(edit connection: listener.Connection) {
   if caller.arrivals != blocks or caller.skips != over { panic("the wrong blocks were skipped") }
 }
 
-// Confirms every other block, up to the quota of 100,000 spans.
 fn check_quota(edit connection: listener.Connection) {
   var caller = Notary.new()
   move_to(edit caller, edit connection, small_count)
-  for batch in 0..100 {
-    confirmations = List.filled_by(1_000, i => "CONFIRM BLOCKS {2_000 * batch + 2 * i} 1\n")
-    ask(edit caller, edit connection, confirmations.join(""))
-  }
-
+  fill_quota(edit connection)
   connection.send("CONFIRM BLOCKS 200000 1\nCONFIRM BLOCKS 1 1\nCONFIRM BLOCKS 200000 1\n")
   for reply in ["ERR scattered", "OK", "OK"] { expect_line(edit connection, reply) }
 
@@ -82,25 +76,24 @@ fn check_quota(edit connection: listener.Connection) {
   ask(edit caller, edit connection, "HISTORY {small_count} 8 large\n")
 }
 
-// Holds connections open until a server with little memory turns one away, and returns how many
-// it took. Each of those is still served afterward.
-fn fill_up(port: net.Port, held: Int = 0) -> Int {
-  if held > 20 { panic("no caller was turned away") }
-  socket = net.connect("127.0.0.1", port)
-  var connection = listener.wrap_outgoing(socket.id(), 60s)
-  connection.send("LATEST\n")
-  if connection.read_line(100) == "ERR busy" { return held }
+// Each caller that a full server took is still served after another is turned away.
+fn check_small_server(port: net.Port) {
+  server = start_server(port, "64M")
+  callers = fill_with_idle_callers(port, :one_address)
+  if callers.size != 8 { panic("64 MiB should have room for 8 callers") }
+  for socket in callers {
+    var connection = listener.wrap_outgoing(socket.id(), 60s)
+    connection.send("LATEST\n")
+    expect_line(edit connection, "EDITION {length} ")
+  }
 
-  count = fill_up(port, held + 1)
-  connection.send("LATEST\n")
-  expect_line(edit connection, "EDITION {length} ")
-  count
+  stop_server(server)
 }
 
 fn check_registry_gets_in(port: net.Port) {
   edition = "EDITION 3 73d44bd11f94ccc1"
   server = start_server(port, "256M", registry_option(port) + ["--data", "new"])
-  notaries = fill_from_own_addresses(port)
+  notaries = fill_with_idle_callers(port)
   var connected = listener.wrap_outgoing(notaries[0].id(), 60s)
   with_connection(port + 1, registry => {
     registry.send("AUTH {token}\nAPPEND 0 3\n3\nash\n5\nbirch\n5\ncedar\n")
@@ -135,16 +128,15 @@ fn check_taken_port(port: net.Port) {
   }
 }
 
+// `awaited` is how many replies are still to come.
+type Hoarder { caller: Notary, awaited: Int }
+
 // Makes the server hold all that it may for one caller: a full quota of spans, a reply of the
-// largest records that isn't being read, and more requests behind that. Returns how many replies
-// are still to come.
-fn hoard(edit caller: Notary, edit connection: listener.Connection, wants_history: Bool) -> Int {
+// largest records that isn't being read, and more requests behind that.
+fn hoard(edit connection: listener.Connection, wants_history: Bool) -> Hoarder {
+  var caller = Notary.new()
   move_to(edit caller, edit connection, length)
-  for batch in 0..100 {
-    confirmations = List.filled_by(1_000, i => "CONFIRM BLOCKS {2_000 * batch + 2 * i} 1\n")
-    connection.send(confirmations.join(""))
-    if connection.read_exact(3_000) != "OK\n".repeat(1_000).bytes { panic("a span was refused") }
-  }
+  fill_quota(edit connection)
 
   others = List.filled_by(250, i => "{i}").join(" ")
   request = if wants_history {
@@ -156,31 +148,30 @@ fn hoard(edit caller: Notary, edit connection: listener.Connection, wants_histor
   requests = request + "CONFIRM BLOCKS 0 1\n".repeat(3_000)
   connection.send(requests)
   connection.flush()
-  requests.count("\n")
+  Hoarder { caller, awaited: requests.count("\n") }
 }
 
 // Does the work while each of the server's free places is taken by a caller that hoards, and
-// returns how many there were. Each of those still gets all of its replies afterward. They all have
-// one address, unless `source` numbers the first of theirs. Every other one asks for a history.
+// returns how many there were. Every other one asks for a history. Afterward each still gets all of
+// its replies, and then hangs up.
 fn among_hoarders<E>(
   port: net.Port,
-  source: Int? = none,
-  wants_history: Bool = true,
+  source: crowding.Source = :one_address,
   work: fn() fails E,
 ) -> Int {
-  socket = connect_from(source else 0, port)
-  var connection = listener.wrap_outgoing(socket.id(), 60s)
-  connection.send("LATEST\n")
-  if connection.read_line(100) == "ERR busy" {
-    work()
-    return 0
+  var hoarders = List<Hoarder>()
+  var sockets = crowding.take_every_place(port, source, connection => {
+    hoarders.push(hoard(edit connection, wants_history: hoarders.size % 2 == 0))
+  })
+
+  work()
+  while sockets.pop() is some(socket) {
+    edit hoarder = hoarders[sockets.size]
+    var connection = listener.wrap_outgoing(socket.id(), 60s)
+    receive_replies(edit hoarder.caller, edit connection, hoarder.awaited)
   }
 
-  var caller = Notary.new()
-  awaited = hoard(edit caller, edit connection, wants_history)
-  others = among_hoarders(port, source.map(it => it + 1), not wants_history, work)
-  receive_replies(edit caller, edit connection, awaited)
-  others + 1
+  hoarders.size
 }
 
 // However many callers the server lets in, and whatever they hold, it has memory for an append of
@@ -203,7 +194,7 @@ fn check_room_on_own_address(port: net.Port, memory: Setting) -> (Int, Int) {
   server = start_server(port, memory, registry_option(port))
   var other_count = 0
   notary_count = among_hoarders(port, () => {
-    _ = among_hoarders(port, source: 1, () => with_registry(port + 1, registry => {
+    _ = among_hoarders(port, source: :own_addresses(1), () => with_registry(port + 1, registry => {
       other_count = among_hoarders(port + 1, () => append_every_shape(edit registry))
     }))
   })
@@ -250,29 +241,13 @@ fn check_append_gives_up(port: net.Port) {
   stop_server(server)
 }
 
-// How far some downloads have got.
-shared port Progress = Downloads { add, size, finish, is_finished }
-
-type Downloads { received: Int = 0, has_one_ended: Bool = false }
-
-fn Downloads.add(edit self, size: Int) { @received += size }
-fn Downloads.size(self) -> Int { @received }
-fn Downloads.finish(edit self) { @has_one_ended = true }
-fn Downloads.is_finished(self) -> Bool { @has_one_ended }
-
 // Sends the request three times, which for the small records is far more than the sockets' buffers
 // hold, and reads the replies as fast as they come.
 fn download_unchecked(edit connection: listener.Connection, request: Str) {
   var caller = Notary.new()
   move_to(edit caller, edit connection, length)
-  connection.send(request.repeat(3) + "CONFIRM BLOCKS 0 1\n")
-  var tail = List<u8>()
-  while not tail.ends_with("END\nOK\n") {
-    bytes = connection.read_some(1 << 20)
-    Progress.add(bytes.size)
-    tail = tail.last_items(7) + bytes.last_items(7)
-  }
-
+  requests = request.repeat(3) + "CONFIRM BLOCKS 0 1\n"
+  keep_asking(edit connection, requests, "END\nOK\n", 1, () => false)
   Progress.finish()
 }
 
@@ -294,7 +269,7 @@ fn longest_wait(port: net.Port) -> Int {
 }
 
 fn check_newcomers_are_served(port: net.Port, download_count: Int, request: Str) {
-  with Progress = Downloads {} {
+  with Progress = crowding.Tally {} {
     (_, longest) = tasks.all(
       () => tasks.each_index(download_count, _ => {
         with_connection(port, connection => download_unchecked(edit connection, request))
@@ -311,21 +286,15 @@ fn check_newcomers_are_served(port: net.Port, download_count: Int, request: Str)
 fn keep_busy(socket: net.Conn, requests: Str) {
   var connection = listener.wrap_outgoing(socket.id(), 60s), caller = Notary.new()
   move_to(edit caller, edit connection, length)
-  while not Progress.is_finished() {
-    connection.send("{requests}ROOT 1\n")
-    var tail = List<u8>()
-    while not tail.ends_with("ERR unpublished\n") {
-      bytes = connection.read_some(1 << 20)
-      Progress.add(bytes.size)
-      tail = tail.last_items(16) + bytes.last_items(16)
-    }
-  }
+  keep_asking(edit connection, "{requests}ROOT 1\n", "ERR unpublished\n", 1, () => {
+    not Progress.is_finished()
+  })
 }
 
 // The registry also gets in while every notary keeps the server's core busy, in one way or another.
 fn check_registry_among_busy_notaries(port: net.Port) {
   server = start_server(port, "512M", registry_option(port))
-  notaries = fill_from_own_addresses(port)
+  notaries = fill_with_idle_callers(port)
   loads: List<Text> = [
     "FETCH {small_count} 8\n",
     "FETCH {small_count} 8 0\n".repeat(10),
@@ -335,7 +304,7 @@ fn check_registry_among_busy_notaries(port: net.Port) {
     List.filled_by(2_000, i => "CONFIRM BLOCKS {4_000 - 2 * i} 1\n").join(""),
   ]
 
-  with Progress = Downloads {} {
+  with Progress = crowding.Tally {} {
     _ = tasks.all(
       () => tasks.each_index(notaries.size, i => keep_busy(notaries[i], loads[i % loads.size])),
       () => {
@@ -403,10 +372,7 @@ fn main() {
 
   stop_server(server)
 
-  small_server = start_server(port, memory: "64M")
-  if fill_up(port) != 8 { panic("64 MiB should have room for 8 callers") }
-  stop_server(small_server)
-
+  check_small_server(port)
   check_append_waits_for_memory(port)
   check_append_gives_up(port)
 
