@@ -419,7 +419,8 @@ removes an entry from the index, or gives a root to any length but the one that 
   acknowledged, through crashes, power failures and a bad disk.
 - The time limits, the limit on guesses, and that a damaged table file ends a reply between blocks.
 - Each size limit, the quota, a full server, 40 callers at once, that a new caller is served during
-  others' downloads, and that readers leave memory for appends, on the built program (test/run.stet).
+  others' downloads, and that readers leave memory for appends, on the built program
+  (test/downloads.stet and test/full_server.stet).
   So is that an append which is short of memory is tried again, and refused in the end. Memory with
   tens of millions of records is only measured by hand.
 - That the registry can publish on its own address while notaries hold every place, with all the

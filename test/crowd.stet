@@ -42,7 +42,7 @@ fn check_crowd(
   requests: [Text],
 ) {
   limit = exec.ResourceLimit { resource: :files, soft: 20_000, hard: 20_000 }
-  options = program.registry_option(port) + ["--data", "data-{Random.below(1 << 48)}"]
+  options = program.registry_option(port) + program.data_option("data-{Random.below(1 << 48)}")
   server = program.try_to_start(port, memory, options, [limit], :inherit)
     else panic("the server didn't start")
 

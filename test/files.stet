@@ -5,7 +5,7 @@ import net
 import tasks
 import ./helpers/calls
 import ./helpers/crowding { fill_with_idle_callers }
-import ./helpers/program { registry_option, stop_server }
+import ./helpers/program { data_option, registry_option, stop_server }
 
 // With this much memory, it's the limit on files that decides the number of places.
 fn try_to_start(port: net.Port, max_files: Int, options: [Text]) -> exec.Child? {
@@ -41,7 +41,7 @@ fn check_idle_notaries(port: net.Port) {
 
 // At any limit, the places are most of a quarter of it, and never more.
 fn check_places(port: net.Port, max_files: Int, options: [Text]) {
-  server = start_server(port, max_files, options + ["--data", "empty"])
+  server = start_server(port, max_files, options + data_option("empty"))
   count = fill_with_idle_callers(port).size
   stop_server(server)
   if count > max_files / 4 or count < max_files / 6 {
@@ -86,7 +86,7 @@ fn check_warning_at_startup(port: net.Port) {
 
 // The warning has to be there by the time that an append is refused.
 fn check_warning_on_growth(port: net.Port) {
-  server = start_server(port, 64, registry_option(port) + ["--data", "outgrown"])
+  server = start_server(port, 64, registry_option(port) + data_option("outgrown"))
   if has_warned() { panic("the server warned of an empty register") }
   calls.with_registry(port + 1, registry => {
     var length = 0
@@ -109,8 +109,10 @@ fn main() {
     check_places(port, max_files, registry_option(port))
   }
 
+  // These three share the default folder. The first two fill it with plans, which the third needs.
   check_idle_notaries(port)
   check_flood(port)
   check_warning_at_startup(port)
+
   check_warning_on_growth(port)
 }

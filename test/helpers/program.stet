@@ -1,4 +1,5 @@
-// Starts and stops the built server, for the scripts in test/.
+// Starts and stops the built server, for the scripts in test/. Those try what only the real build
+// shows, such as its memory and its speed. Tests of behavior, races and failures are scenes.
 //
 // Each script is run in an empty folder, with the program's path in PROGRAM and a free port in
 // PORT. The registry's own address is at the port after that.
@@ -42,6 +43,8 @@ pub fn try_to_start(
   if Exec.stream(server, :output)?.next() is none { return none }
   server
 }
+
+pub fn data_option(folder: Str) -> List<Text> { ["--data", folder] }
 
 pub fn registry_option(port: net.Port) -> List<Text> {
   ["--listen-registry", "127.0.0.1:{port + 1}"]
