@@ -14,11 +14,12 @@ import server/saved_state
 import server/saved_state_disk
 import server/store
 import ./callers
+import ./entrances { Entrance }
 import ./open_files
 import ./published { Published }
 import ./publishing
 import ./register { database }
-import ./talk { Entrance }
+import ./talk
 import ./turns
 import ./upgrading
 
