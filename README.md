@@ -443,7 +443,7 @@ The register is on disk, and the server uses one core. Its measured speed is und
 | upgrading | Indexing an older folder at startup |
 | protocol | Requests and replies on the wire |
 | reading, history, publishing | The notaries' requests, and the registry's |
-| turns | The line in which callers wait, and give way to an append |
+| turns | The queue in which callers wait, and give way to an append |
 | open_files, callers | The callers' share of open files, and how many callers there are |
 | published | The edition that the data must have at startup |
 | resuming, checking, scattering, skipping | Only proofs, about a caller that resumes, one that checks a block, one that gets scattered blocks, and a fetch with a limit |

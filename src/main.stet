@@ -51,8 +51,10 @@ data Options {
 Options is cli.Cli { published as "--published LENGTH:ROOT" }
 
 fn run_listener(address: net.Address, entrance: Entrance, tokens: config.Tokens) {
-  // Each address has a line of its own, so the registry never waits in the notaries'.
-  with turns.Line = semaphore.Semaphore.new(1), turns.Load = turns.Work.new() {
+  // Each address has a queue of its own, so the registry never waits in the notaries'.
+  with turns.Queue = semaphore.Semaphore.new(1),
+      turns.Reads = turns.ReadCount.new(),
+      turns.Pauses = turns.PauseTimer.new() {
     has_listened = listener.serve(
       address.host,
       address.port,
