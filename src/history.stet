@@ -21,7 +21,7 @@ pub fn send_history(
   claim before search(named, rest) {
     named == parcels
       and rest.end == range.end
-      and send_listed.calls.size == search.calls.size
+      and send_found.calls.size == search.calls.size
       and if search.calls.size == 0 {
         rest.start == range.start
       } else {
@@ -30,25 +30,25 @@ pub fn send_history(
   }
 
   // What each one finds is sent once, for this caller, and builds on the last block before it.
-  claim before send_listed(_, reader, previous, blocks) {
+  claim before send_found(_, reader, previous, blocks) {
     identical(reader, known)
-      and send_listed.calls.size + 1 == search.calls.size
+      and send_found.calls.size + 1 == search.calls.size
       and (last search returned found and blocks == found.blocks)
-      and if send_listed.calls.size == 0 {
+      and if send_found.calls.size == 0 {
         previous is none
       } else {
-        last send_listed(_, _, _, earlier) returned _
+        last send_found(_, _, _, earlier) returned _
           and earlier.size > 0
           and previous == earlier.last()
       }
   }
 
   // Nothing else is sent, apart from END once the whole range has been searched and sent.
-  claim never uses listener.Connection.send except [send_listed, send_end]
+  claim never uses listener.Connection.send except [send_found, send_end]
   claim before send_end(_) {
     (last search returned found and found.end == range.end)
-      and send_listed.calls.size == search.calls.size
-      and send_listed never failed
+      and send_found.calls.size == search.calls.size
+      and send_found never failed
   }
 
   claim if succeeds { send_end.calls.size == 1 }
@@ -60,21 +60,19 @@ pub fn send_history(
       next == range.start and previous is none
     } else {
       (last search returned found and next == found.end)
-        and last send_listed(_, _, _, earlier) returned _
+        and last send_found(_, _, _, earlier) returned _
         and previous == earlier.last()
         and (next == range.end or earlier.size > 0)
     }
 
     found = search(parcels, Span { start: next, end: range.end })
-    send_listed(edit connection, known, previous, found.blocks)
+    send_found(edit connection, known, previous, found.blocks)
     previous = found.blocks.last()
     next = found.end
   }
 
   send_end(edit connection)
 }
-
-fn send_end(edit connection: listener.Connection) { connection.send(protocol.end_line) }
 
 fn search(parcels: [Parcel], range: Span) -> Found {
   claim if succeeds {
@@ -94,109 +92,139 @@ fn search(parcels: [Parcel], range: Span) -> Found {
   })
 }
 
-// `previous` is the last block that the reply had before these.
-fn send_listed(
+// Sends the blocks that one search found. `previous` is the last block that the reply had before.
+fn send_found(
   edit connection: listener.Connection,
   known: Knowledge,
   previous: Block?,
   blocks: [Block],
 ) {
-  // The batches are read for this caller and these blocks, and each begins where the last one
-  // ended.
-  claim before next_listed_batch(reader, before_all, listed, start) {
+  // The batches are read for this caller and these blocks. Each begins where the last one ended,
+  // and builds on the last block that was sent.
+  claim before next_history_batch(reader, builds_on, rest) {
     identical(reader, known)
-      and before_all == previous
-      and listed == blocks
-      and send_count() == next_listed_batch.calls.size
+      and send_count() == next_history_batch.calls.size
       and if send_count() == 0 {
-        start == 0
+        rest == blocks and builds_on == previous
       } else {
-        last next_listed_batch returned batch and start == batch.end
+        last next_history_batch(_, _, earlier) returned batch
+          and batch.block_count <= earlier.size
+          and rest == earlier[batch.block_count..]
+          and builds_on == batch.last_sent
       }
   }
 
   // Each batch is sent once, up to the last block, and nothing else is.
   claim before listener.Connection.send(_, bytes) {
-    send_count() + 1 == next_listed_batch.calls.size
-      and last next_listed_batch returned batch
+    send_count() + 1 == next_history_batch.calls.size
+      and last next_history_batch returned batch
       and bytes == batch.bytes
   }
 
   claim if succeeds and blocks.size > 0 {
-    send_count() == next_listed_batch.calls.size
-      and last next_listed_batch returned batch
-      and batch.end == blocks.size
+    send_count() == next_history_batch.calls.size
+      and last next_history_batch(_, _, rest) returned batch
+      and batch.block_count == rest.size
   }
 
-  var next = 0
+  var next = 0, last_block = previous
   while next < blocks.size {
-    batch = next_listed_batch(known, previous, blocks, next)
+    batch = next_history_batch(known, last_block, blocks[next..])
     connection.send(batch.bytes)
-    next = batch.end
+    last_block = batch.last_sent
+    next += batch.block_count
   }
 }
 
-data Batch { bytes: List<u8> = [], end: Length }
-
-fn next_listed_batch(known: Knowledge, previous: Block?, blocks: [Block], start: Length) -> Batch {
-  require start < blocks.size <= blocks_per_search and blocks.all(block => block < known.edition)
+// `previous` is the last block that the reply has sent, and `rest` is what's left of a search's.
+fn next_history_batch(known: Knowledge, previous: Block?, rest: [Block]) -> Batch {
+  require 0 < rest.size <= blocks_per_search and rest.all(block => block < known.edition)
 
   claim if succeeds {
-    start < result.end <= blocks.size
-      and any saved_state.Database<Register>.state(_) returned register {
-        result.bytes == listed_part(register, known, previous, blocks, start, result.end)
-      }
+    result.block_count > 0 and any saved_state.Database<Register>.state(_) returned register {
+      result.begins_history(register, known, previous, rest)
+    }
   }
 
-  turns.read(register => read_listed_batch(register, known, previous, blocks, start))
+  turns.read(register => read_history_batch(register, known, previous, rest))
 }
 
-// What the reply has for the blocks between two positions in the list: each one's chosen nodes,
-// and then its record. Where a batch ends makes no difference to it.
+// What the reply has for a list of blocks: each one's chosen nodes, and then its record.
 spec fn listed_part(
   register: Register,
   known: Knowledge,
   previous: Block?,
   blocks: [Block],
-  start: Int,
-  end: Int,
 ) -> [u8] {
-  require 0 <= start <= end <= blocks.size and every block in blocks { block < known.edition }
-  decreases end
+  require every block in blocks { block < known.edition }
+  decreases blocks.size
 
-  if start == end { return [] }
-  block = blocks[end - 1]
-  before = if end == 1 { previous } else { some(blocks[end - 2]) }
-  listed_part(register, known, previous, blocks, start, end - 1)
-    + node_lines(register, known.nodes_for_block(block, knowledge.just(before)))
+  block = blocks.last() else return []
+  earlier = blocks[..blocks.size - 1]
+  listed_part(register, known, previous, earlier)
+    + node_lines(
+      register,
+      known.nodes_for_block(block, knowledge.just(earlier.last() else previous)),
+    )
     + protocol.framed_block(block, register.stored_record(block))
 }
 
-// Here `start` and the batch's end are positions in `blocks`.
-fn read_listed_batch(
+// Whether the batch is what the reply has for the first blocks of `rest`, however many it covers.
+spec fn Batch.begins_history(
+  self,
+  register: Register,
+  known: Knowledge,
+  previous: Block?,
+  rest: [Block],
+) -> Bool {
+  require every block in rest { block < known.edition }
+
+  @block_count <= rest.size
+    and @bytes == listed_part(register, known, previous, rest[..@block_count])
+    and @last_sent == (rest[..@block_count].last() else previous)
+}
+
+fn read_history_batch(
+  register: Register,
+  known: Knowledge,
+  previous: Block?,
+  rest: [Block],
+) -> Batch {
+  require 0 < rest.size <= blocks_per_search and rest.all(block => block < known.edition)
+
+  claim result.block_count > 0 and result.begins_history(register, known, previous, rest)
+
+  var batch = Batch { last_sent: previous }
+  while batch.block_count < rest.size and batch.bytes.size < batch_size {
+    // The batch could end after any block.
+    invariant batch.begins_history(register, known, previous, rest)
+
+    block = rest[batch.block_count]
+    batch.add_block(register, known, block, register.record(block))
+  }
+
+  batch
+}
+
+// Two parts in a row are the same as one that covers them both. So where a batch or a search ends
+// makes no difference to the reply.
+pub proof fn a_history_batch_can_end_anywhere(
   register: Register,
   known: Knowledge,
   previous: Block?,
   blocks: [Block],
-  start: Length,
-) -> Batch {
-  require start < blocks.size <= blocks_per_search and blocks.all(block => block < known.edition)
+  middle: Size,
+) {
+  require middle <= blocks.size and every block in blocks { block < known.edition }
+  decreases blocks.size
 
-  claim start < result.end <= blocks.size
-  claim result.bytes == listed_part(register, known, previous, blocks, start, result.end)
+  spec carried = blocks[..middle].last() else previous
 
-  var batch = Batch { end: start }
-  while batch.end < blocks.size and batch.bytes.size < batch_size {
-    // The batch could end after any block.
-    invariant start <= batch.end <= blocks.size
-      and batch.bytes == listed_part(register, known, previous, blocks, start, batch.end)
+  claim listed_part(register, known, previous, blocks)
+    == listed_part(register, known, previous, blocks[..middle])
+      + listed_part(register, known, carried, blocks[middle..])
 
-    block = blocks[batch.end]
-    before = if batch.end == 0 { previous } else { some(blocks[batch.end - 1]) }
-    put_nodes(edit batch.bytes, register, known.nodes_for_block(block, knowledge.just(before)))
-    protocol.put_block(edit batch.bytes, block, register.record(block))
-    batch.end += 1
+  if middle < blocks.size {
+    a_history_batch_can_end_anywhere(register, known, previous, blocks[..blocks.size - 1], middle)
   }
-
-  batch
 }

@@ -42,7 +42,7 @@ pub proof fn a_fetch_has_just_the_nodes_needed(
 }
 
 // Two batches in a row are the same as one that covers them both.
-pub proof fn a_batch_can_end_anywhere(
+pub proof fn a_fetch_batch_can_end_anywhere(
   register: Register,
   known: Knowledge,
   limit: Limit,
@@ -64,6 +64,6 @@ pub proof fn a_batch_can_end_anywhere(
       + reply_part(register, known, limit, carried, middle, end)
 
   if middle < end {
-    a_batch_can_end_anywhere(register, known, limit, previous, start, middle, end - 1)
+    a_fetch_batch_can_end_anywhere(register, known, limit, previous, start, middle, end - 1)
   }
 }

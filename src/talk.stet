@@ -78,7 +78,7 @@ fn Caller.respond(
       reading.confirm_edition(edit @knowledge, edition)
       connection.send(protocol.ok_line)
     }
-    :fetch(blocks, limit) => reading.send_blocks(edit connection, @knowledge, blocks, limit)
+    :fetch(blocks, limit) => reading.send_fetch(edit connection, @knowledge, blocks, limit)
     :history(range, parcels) => reading.send_history(edit connection, @knowledge, parcels, range)
     :confirm_blocks(blocks) => {
       reading.confirm_blocks(edit @knowledge, blocks)
