@@ -13,7 +13,7 @@ data Batch {
 
 // Adds a block after its nodes, which build on the last block that was sent.
 fn Batch.add_block(edit self, register: Register, known: Knowledge, block: Block, record: [u8]) {
-  put_nodes(edit @bytes, register, known.nodes_for_block(block, knowledge.just(@last_sent)))
+  put_nodes(edit @bytes, register, known.nodes_for_block(block, @last_sent))
   protocol.put_block(edit @bytes, block, record)
   @block_count += 1
   @last_sent = block

@@ -5,8 +5,7 @@
 import ./checksum { Checksum }
 import ./knowledge { Knowledge }
 import ./register { Register }
-import ./spans { Span }
-import ./tree { Length, Node }
+import ./tree { Block, Length, Node }
 
 // The checksum that a caller reaches by combining a block's own with each of `sent` in turn.
 spec fn checksum_reached(register: Register, block: Length, sent: [Node]) -> Checksum {
@@ -24,14 +23,14 @@ pub proof fn a_block_checks_out(
   register: Register,
   known: Knowledge,
   block: Length,
-  earlier: Span,
+  previous: Block?,
 ) {
   require register.is_sound() and block < known.edition <= register.length
 
-  spec sent = known.nodes_for_block(block, earlier)
+  spec sent = known.nodes_for_block(block, previous)
 
   claim knowledge.climb(block, sent) is some(top)
-    and known.holds(top, earlier)
+    and known.holds(top, previous)
     and checksum_reached(register, block, sent) == register.stored_checksum(top)
 
   if knowledge.climb(block, sent) is some(top) {

@@ -106,9 +106,9 @@ spec fn reply_part(
     return so_far + protocol.skipped_line(block, record.size).bytes
   }
 
-  earlier = knowledge.just(last_sent(register, limit, previous, start, block))
+  builds_on = last_sent(register, limit, previous, start, block)
   so_far
-    + node_lines(register, known.nodes_for_block(block, earlier))
+    + node_lines(register, known.nodes_for_block(block, builds_on))
     + protocol.framed_block(block, record)
 }
 

@@ -162,10 +162,7 @@ spec fn listed_part(
   block = blocks.last() else return []
   earlier = blocks[..blocks.size - 1]
   listed_part(register, known, previous, earlier)
-    + node_lines(
-      register,
-      known.nodes_for_block(block, knowledge.just(earlier.last() else previous)),
-    )
+    + node_lines(register, known.nodes_for_block(block, earlier.last() else previous))
     + protocol.framed_block(block, register.stored_record(block))
 }
 

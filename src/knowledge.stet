@@ -19,64 +19,45 @@ pub type Knowledge {
 
 pub fn Knowledge.new() -> Knowledge {
   // A new caller is taken to hold nothing.
-  claim every node: Node { not result.holds(node, no_blocks) }
+  claim every node: Node { not result.holds(node, none) }
 
   Knowledge {}
 }
 
-// This meets no node, where any other empty span would be a cut.
-const no_blocks = Span { start: 0, end: 0 }
-
-// A block may rely on those sent before it in the same reply, which the functions below call
-// `earlier`. These are the ones in a reply that skips nothing.
-spec fn blocks_before(block: Length, reply: Span) -> Span {
-  require reply.start <= block
-
-  // It stands for each block of the reply before this one, and for no other.
-  claim every start: Size, end: Size {
-    if start < end {
-      result.meets(start, end) == (max(start, reply.start) < min(end, block))
-    }
-  }
-
-  if block == reply.start { no_blocks } else { Span { start: reply.start, end: block } }
-}
-
-// In any reply, the last block sent stands for them all. They go up, so a node that's above both an
-// earlier one and the next is above the last too. scattering.stet proves that this is enough.
-pub fn just(last: Block?) -> Span {
-  block = last else return no_blocks
-  Span { start: block, end: block + 1 }
-}
-
 // Whether the caller has both of the node's children, or as much of them as is in its edition.
-fn Knowledge.has_opened(self, node: Node, earlier: Span) -> Bool {
+//
+// A block may also rely on those sent before it in the same reply, and `previous` is the last of
+// them. It stands for them all, since they go up: a node that's above both an earlier one and the
+// next is above the last too. scattering.stet proves that this is enough.
+fn Knowledge.has_opened(self, node: Node, previous: Block?) -> Bool {
   claim never panics
 
   (start, end) = (node.start(), node.end())
-  node.is_cut_at(@edition) or earlier.meets(start, end) or @confirmed.meets(start, end)
+  node.is_cut_at(@edition)
+    or (previous is some(block) and start <= block < end)
+    or @confirmed.meets(start, end)
 }
 
 // Whether the caller has a verified checksum for the node.
-pub spec fn Knowledge.holds(self, node: Node, earlier: Span) -> Bool {
-  node.level < tree.top_level and node.end() <= @edition and @has_opened(node.parent(), earlier)
+pub spec fn Knowledge.holds(self, node: Node, previous: Block?) -> Bool {
+  node.level < tree.top_level and node.end() <= @edition and @has_opened(node.parent(), previous)
 }
 
 // Whether the caller can work out the node's checksum from those that it holds and those in `sent`.
-spec fn Knowledge.can_compute(self, node: Node, earlier: Span, sent: [Node]) -> Bool {
+spec fn Knowledge.can_compute(self, node: Node, previous: Block?, sent: [Node]) -> Bool {
   decreases node.level
 
-  if @holds(node, earlier) or sent.has(node) { return true }
+  if @holds(node, previous) or sent.has(node) { return true }
   node.level > 0
-    and @can_compute(node.left(), earlier, sent)
-    and @can_compute(node.right(), earlier, sent)
+    and @can_compute(node.left(), previous, sent)
+    and @can_compute(node.right(), previous, sent)
 }
 
 // Whether the node is beside the path above the block, where the caller hasn't been yet.
-spec fn Knowledge.lacks_for(self, block: Length, node: Node, earlier: Span) -> Bool {
+spec fn Knowledge.lacks_for(self, block: Length, node: Node, previous: Block?) -> Bool {
   node.level < tree.top_level
     and node.sibling().has_block(block)
-    and not @has_opened(node.parent(), earlier)
+    and not @has_opened(node.parent(), previous)
 }
 
 // The node that a caller reaches by combining a block with each of `sent` in turn. It's none unless
@@ -96,7 +77,7 @@ pub fn Knowledge.nodes_to_extend(self, length: Length) -> List<Node> {
   // **Enough.** With these, the caller can compute each of the new edition's peaks, and so its
   // root.
   claim every peak: Node {
-    if peak.is_largest_in(0, length) { @can_compute(peak, no_blocks, result) }
+    if peak.is_largest_in(0, length) { @can_compute(peak, none, result) }
   }
 
   // **An extension.** They only stand for new blocks, so the rest of that root has to come from the
@@ -104,19 +85,17 @@ pub fn Knowledge.nodes_to_extend(self, length: Length) -> List<Node> {
   claim every node in result { @edition <= node.start() and node.end() <= length }
 
   // **No more.** It neither holds any of them nor can compute one, and none comes twice.
-  claim every node in result { not @can_compute(node, no_blocks, []) }
+  claim every node in result { not @can_compute(node, none, []) }
   claim tree.is_highest_first(result)
 
   nodes = tree.cover(@edition, length)
   prove every peak: Node {
-    if peak.is_largest_in(0, length) { @can_compute(peak, no_blocks, nodes) }
+    if peak.is_largest_in(0, length) { @can_compute(peak, none, nodes) }
   } by {
     cover_completes(self, length, nodes, peak)
   }
 
-  prove every node in nodes { not @can_compute(node, no_blocks, []) } by {
-    new_is_unknown(self, node)
-  }
+  prove every node in nodes { not @can_compute(node, none, []) } by { new_is_unknown(self, node) }
 
   nodes
 }
@@ -134,21 +113,21 @@ pub fn Knowledge.confirm_edition(edit self, length: Length) -> Bool {
   // couldn't compute from those.
   claim if result {
     every node: Node {
-      if before.holds(node, no_blocks) or sent.has(node) { @holds(node, no_blocks) }
+      if before.holds(node, none) or sent.has(node) { @holds(node, none) }
     }
   }
 
   claim every node: Node {
-    if @holds(node, no_blocks) { before.can_compute(node, no_blocks, sent) }
+    if @holds(node, none) { before.can_compute(node, none, sent) }
   }
 
   if length == @edition { return true }
   if not @confirmed.add(Span { start: @edition, end: @edition }) { return false }
   @edition = length
   prove every node: Node {
-    if @holds(node, no_blocks) { before.can_compute(node, no_blocks, sent) }
+    if @holds(node, none) { before.can_compute(node, none, sent) }
   } by {
-    if not before.holds(node, no_blocks) { cover_completes(before, length, sent, node) }
+    if not before.holds(node, none) { cover_completes(before, length, sent, node) }
   }
 
   true
@@ -157,41 +136,43 @@ pub fn Knowledge.confirm_edition(edit self, length: Length) -> Bool {
 // ## Blocks
 
 // Returns the nodes to send with a block, from the lowest up.
-pub fn Knowledge.nodes_for_block(self, block: Length, earlier: Span) -> List<Node> {
+pub fn Knowledge.nodes_for_block(self, block: Length, previous: Block?) -> List<Node> {
   require block < @edition
 
   claim never panics
   claim terminates
 
   // **Enough.** With these, the caller climbs from the block to a node that it has verified.
-  claim climb(block, result) is some(top) and @holds(top, earlier)
+  claim climb(block, result) is some(top) and @holds(top, previous)
 
   // **No more.** It neither holds any of them nor can compute one, and all are in its edition.
   claim every node in result {
-    not @can_compute(node, earlier, []) and node.end() <= @edition
+    not @can_compute(node, previous, []) and node.end() <= @edition
   }
 
-  claim every node: Node { result.has(node) == @lacks_for(block, node, earlier) }
+  claim every node: Node { result.has(node) == @lacks_for(block, node, previous) }
 
   var node = tree.leaf(block), siblings = List<Node>()
-  while not @has_opened(node.parent(), earlier) {
+  while not @has_opened(node.parent(), previous) {
     decreases tree.top_level - node.level
     invariant siblings.size == node.level  // One is sent for each level climbed.
     invariant climb(block, siblings) == some(node) and node.end() <= @edition
 
     // The caller lacks each one so far.
     invariant every sent in siblings {
-      not @can_compute(sent, earlier, []) and sent.end() <= @edition
+      not @can_compute(sent, previous, []) and sent.end() <= @edition
     }
 
     invariant node.has_block(block)
     invariant every other: Node {
-      siblings.has(other) == (other.level < node.level and @lacks_for(block, other, earlier))
+      siblings.has(other) == (other.level < node.level and @lacks_for(block, other, previous))
     }
 
-    proof unopened_hides_children(self, node.sibling(), earlier)
+    proof unopened_hides_children(self, node.sibling(), previous)
     prove every other: Node {
-      if other.level == node.level and @lacks_for(block, other, earlier) { other == node.sibling() }
+      if other.level == node.level and @lacks_for(block, other, previous) {
+        other == node.sibling()
+      }
     } by {
       tree.nodes_nest(node, other.sibling(), block)
     }
@@ -201,9 +182,9 @@ pub fn Knowledge.nodes_for_block(self, block: Length, earlier: Span) -> List<Nod
   }
 
   prove every other: Node {
-    if other.level >= node.level { not @lacks_for(block, other, earlier) }
+    if other.level >= node.level { not @lacks_for(block, other, previous) }
   } by {
-    if @lacks_for(block, other, earlier) { tree.nodes_nest(node.parent(), other.parent(), block) }
+    if @lacks_for(block, other, previous) { tree.nodes_nest(node.parent(), other.parent(), block) }
   }
 
   siblings
@@ -219,29 +200,14 @@ pub fn Knowledge.confirm_blocks(edit self, blocks: Span) -> Bool {
     identical(self, old self) and @confirmed.is_full()
   }
 
-  // The caller is taken to hold just what a reply with these blocks left it with.
+  // The caller is taken to hold just what a reply with these blocks left it with. What that is,
+  // block by block, is in `a_block_has_just_the_nodes_needed`.
+  spec checked = blocks_between(blocks.start, blocks.end)
   claim if result {
-    every node: Node { @holds(node, no_blocks) == (old self).holds(node, blocks) }
+    every node: Node { @holds(node, none) == (old self).holds_after(node, checked) }
   }
 
   @confirmed.add(blocks)
-}
-
-// After each block of a reply, the caller is taken to hold what it held before and what came with
-// the block, and nothing that it couldn't compute from those and the block itself.
-pub proof fn a_block_is_counted_exactly(known: Knowledge, reply: Span, block: Length, node: Node) {
-  require reply.start <= block < reply.end <= known.edition
-
-  spec before = blocks_before(block, reply)
-  spec after = Span { start: reply.start, end: block + 1 }
-  spec sent = known.nodes_for_block(block, before)
-
-  claim if known.holds(node, before) or sent.has(node) { known.holds(node, after) }
-  claim if known.holds(node, after) { known.can_compute(node, before, sent + [tree.leaf(block)]) }
-
-  if known.holds(node, after) and node.has_block(block) {
-    path_is_computed(known, block, before, sent + [tree.leaf(block)], node)
-  }
 }
 
 // ## Lemmas
@@ -249,39 +215,39 @@ pub proof fn a_block_is_counted_exactly(known: Knowledge, reply: Span, block: Le
 proof fn path_is_computed(
   known: Knowledge,
   block: Length,
-  earlier: Span,
+  previous: Block?,
   sent: [Node],
   node: Node,
 ) {
   require node.has_block(block) and node.end() <= known.edition and sent.has(tree.leaf(block))
   require every other: Node {
-    if known.lacks_for(block, other, earlier) { sent.has(other) }
+    if known.lacks_for(block, other, previous) { sent.has(other) }
   }
 
   decreases node.level
 
-  claim known.can_compute(node, earlier, sent)
+  claim known.can_compute(node, previous, sent)
 
   if node.level > 0 {
     child = if node.left().has_block(block) { node.left() } else { node.right() }
-    path_is_computed(known, block, earlier, sent, child)
+    path_is_computed(known, block, previous, sent, child)
   }
 }
 
-proof fn unopened_hides_children(known: Knowledge, node: Node, earlier: Span) {
-  require node.level < tree.top_level and not known.has_opened(node.parent(), earlier)
+proof fn unopened_hides_children(known: Knowledge, node: Node, previous: Block?) {
+  require node.level < tree.top_level and not known.has_opened(node.parent(), previous)
   decreases node.level
 
-  claim not known.can_compute(node, earlier, [])
+  claim not known.can_compute(node, previous, [])
 
-  if node.level > 0 { unopened_hides_children(known, node.left(), earlier) }
+  if node.level > 0 { unopened_hides_children(known, node.left(), previous) }
 }
 
 proof fn new_is_unknown(known: Knowledge, node: Node) {
   require node.start() >= known.edition
   decreases node.level
 
-  claim not known.can_compute(node, no_blocks, [])
+  claim not known.can_compute(node, none, [])
 
   if node.level > 0 { new_is_unknown(known, node.left()) }
 }
@@ -298,7 +264,7 @@ proof fn cover_completes(known: Knowledge, length: Length, sent: [Node], node: N
   require node.parent().is_cut_at(known.edition) or node.parent().is_cut_at(length)
   decreases node.level
 
-  claim known.can_compute(node, no_blocks, sent)
+  claim known.can_compute(node, none, sent)
 
   if node.is_cut_at(known.edition) {
     cover_completes(known, length, sent, node.left())

@@ -64,7 +64,7 @@ fn after_confirming(confirmations: [Confirmation]) -> Knowledge? {
   // Only what was confirmed matters, and not the order.
   claim if result is some(known) {
     is_newest(confirmations, known.edition) and every node: Node {
-      known.has_opened(node, no_blocks) == any it in confirmations { it.opens(node) }
+      known.has_opened(node, none) == any it in confirmations { it.opens(node) }
     }
   }
 
@@ -104,9 +104,7 @@ pub proof fn resuming_restores_a_caller(
 
   claim after_confirming(again) is some(after)
     and after.edition == before.edition
-    and every node: Node {
-      after.holds(node, no_blocks) == before.holds(node, no_blocks)
-    }
+    and every node: Node { after.holds(node, none) == before.holds(node, none) }
 
   prove every node: Node {
     (any it in again { it.opens(node) }) == any it in past { it.opens(node) }

@@ -5,7 +5,7 @@
 part of knowledge
 
 spec fn Knowledge.has_opened_after(self, node: Node, checked: [Block]) -> Bool {
-  @has_opened(node, no_blocks) or any block in checked { node.has_block(block) }
+  @has_opened(node, none) or any block in checked { node.has_block(block) }
 }
 
 pub spec fn Knowledge.holds_after(self, node: Node, checked: [Block]) -> Bool {
@@ -27,6 +27,18 @@ spec fn leads_up_to(checked: [Block], block: Block) -> Bool {
   every earlier in checked { earlier <= checked[checked.size - 1] < block }
 }
 
+// The blocks of a run, in the order in which a reply with no limit sends them.
+spec fn blocks_between(start: Length, end: Length) -> [Block] {
+  decreases end
+
+  claim every block: Block { result.has(block) == (start <= block < end) }
+
+  // So the proof below applies to each block of a run in turn.
+  claim if end < tree.max_length { leads_up_to(result, end) }
+
+  if end <= start { [] } else { blocks_between(start, end - 1) + [end - 1] }
+}
+
 pub proof fn a_block_has_just_the_nodes_needed(
   known: Knowledge,
   checked: [Block],
@@ -35,8 +47,7 @@ pub proof fn a_block_has_just_the_nodes_needed(
 ) {
   require leads_up_to(checked, block) and block < known.edition
 
-  spec earlier = just(checked.last())
-  spec sent = known.nodes_for_block(block, earlier)
+  spec sent = known.nodes_for_block(block, checked.last())
 
   // **Enough.** With these, the caller climbs from the block to a node that it has verified.
   claim climb(block, sent) is some(top) and known.holds_after(top, checked)
@@ -56,7 +67,7 @@ pub proof fn a_block_has_just_the_nodes_needed(
 
   if sent.has(node) { unopened_hides_children_after(known, node, checked) }
   if known.holds_after(node, checked + [block]) and node.has_block(block) {
-    path_is_computed(known, block, earlier, sent + [tree.leaf(block)], node)
+    path_is_computed(known, block, checked.last(), sent + [tree.leaf(block)], node)
     all_give_as_much(known, node, checked, sent + [tree.leaf(block)])
   }
 }
@@ -74,7 +85,7 @@ proof fn unopened_hides_children_after(known: Knowledge, node: Node, checked: [B
 proof fn all_give_as_much(known: Knowledge, node: Node, checked: [Block], sent: [Node]) {
   decreases node.level
 
-  claim if known.can_compute(node, just(checked.last()), sent) {
+  claim if known.can_compute(node, checked.last(), sent) {
     known.can_compute_after(node, checked, sent)
   }
 

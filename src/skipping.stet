@@ -29,8 +29,8 @@ pub proof fn a_fetch_has_just_the_nodes_needed(
   require first <= block < known.edition
 
   spec checked = blocks_sent(register, limit, first, block)
-  spec earlier = knowledge.just(last_sent(register, limit, none, first, block))
-  spec sent = known.nodes_for_block(block, earlier)
+  spec previous = last_sent(register, limit, none, first, block)
+  spec sent = known.nodes_for_block(block, previous)
 
   // **Enough.** With these, the caller climbs from the block to a node that it has verified.
   claim knowledge.climb(block, sent) is some(top) and known.holds_after(top, checked)
