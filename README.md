@@ -346,8 +346,8 @@ was written by this server. Nothing checks the whole tree as the server runs. Th
 - **Reading requests and writing lines.** That includes an append's records, passing on what a caller
   confirms, and the numbers printed in a `NODE`, `EDITION` or `SKIPPED` line. Those are only tested.
 
-**Choosing the nodes** (src/knowledge.stet, src/scattering.stet, src/skipping.stet and
-src/resuming.stet). A caller *holds* the nodes that it got or computed for the editions and blocks
+**Choosing the nodes** (src/knowledge.stet, src/reply_proofs.stet, src/fetch_proofs.stet and
+src/resume_proofs.stet). A caller *holds* the nodes that it got or computed for the editions and blocks
 that it has confirmed, and for the blocks already sent in the same reply. At every length:
 
 - A block's nodes lead from it to a node that the caller holds. They never rely on a block that a
@@ -373,7 +373,7 @@ change that the program can make:
 - The index lists each block that it covers under that block's parcel, and has nothing else. Once it
   covers the whole register, it always does. Indexing an older folder changes nothing but the index.
 
-**The replies** (src/reading.stet, src/history.stet and src/checking.stet):
+**The replies** (src/reading.stet, src/history.stet and src/checksum_proofs.stet):
 
 - A fetch or a history that goes beyond the caller's edition is refused. No other fetch is, unless a
   read fails.
@@ -446,5 +446,5 @@ The register is on disk, and the server uses one core. Its measured speed is und
 | turns | The queue in which callers wait, and give way to an append |
 | open_files, callers | The callers' share of open files, and how many callers there are |
 | published | The edition that the data must have at startup |
-| resuming, checking, scattering, skipping | Only proofs, about a caller that resumes, one that checks a block, one that gets scattered blocks, and a fetch with a limit |
+| reply_proofs, fetch_proofs, checksum_proofs, resume_proofs | Only proofs, about the nodes of any reply, a fetch with a limit, checking a block, and a caller that resumes |
 | talk, main | One connection's loop, and starting up |

@@ -86,7 +86,7 @@ spec fn last_sent(
 }
 
 // What the reply has for the blocks between two positions: one line for each that's skipped, and
-// for any other its chosen nodes and then its record. skipping.stet proves more about it.
+// for any other its chosen nodes and then its record. fetch_proofs.stet proves more about it.
 spec fn reply_part(
   register: Register,
   known: Knowledge,

@@ -6,7 +6,7 @@
 import ./spans { Span, SpanSet }
 import ./tree { Block, Length, Node }
 
-part resuming, scattering
+part resume_proofs, reply_proofs
 
 pub type Knowledge {
   pub readonly edition: Length = 0,    // the newest that the caller has confirmed
@@ -28,7 +28,7 @@ pub fn Knowledge.new() -> Knowledge {
 //
 // A block may also rely on those sent before it in the same reply, and `previous` is the last of
 // them. It stands for them all, since they go up: a node that's above both an earlier one and the
-// next is above the last too. scattering.stet proves that this is enough.
+// next is above the last too. reply_proofs.stet proves that this is enough.
 fn Knowledge.has_opened(self, node: Node, previous: Block?) -> Bool {
   claim never panics
 

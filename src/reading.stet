@@ -10,7 +10,7 @@ import ./spans { Span }
 import ./tree { Block, Length, Node }
 import ./turns
 
-part batch, fetch, history, skipping
+part batch, fetch, history, fetch_proofs
 
 // ## Editions and confirmations
 

@@ -1,4 +1,4 @@
-// Only proofs: the nodes of a reply whose blocks may be scattered, by a history or by a limit.
+// Only proofs: the nodes of any reply, even one with gaps from a history or from a limit.
 //
 // The server only remembers the last block that it sent. These claims go by all that it has sent so
 // far, which they call `checked`, and by none that was passed over.
