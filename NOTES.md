@@ -22,14 +22,12 @@
 
 ## Other rules
 
-- A length is published at the end of an append, and the lengths in its middle are not editions.
-- A record may be empty, and may hold any bytes.
 - The server takes a caller's word for what it has verified, apart from comparing an edition's root,
   and remembers it for that connection alone. A false confirmation only leaves that caller short of
   nodes. A node that was sent but not confirmed comes again in a later reply, as it may have arrived
   damaged.
 - To compare an old root with a newer edition, begin a new connection, and `EXTEND` to the old length
-  first. A connection never goes back to an older edition.
+  first.
 - A notary that confirms every edition and fetches few blocks reaches its quota after 100,000 appends.
   It must then reconnect and confirm less, and is sent some nodes again.
 - After `ERR down` or no reply, an append may or may not have been published. Send it again: `stale`

@@ -1,13 +1,13 @@
 #!/usr/bin/env bash
-# Takes, checks and restores a backup, by running the commands under "Backups" in README.md. Only
-# the ports and the edition to restore are changed.
+# Takes, checks and restores a backup, by running the commands under "Backups and recovery" in
+# README.md. Only the ports and the edition to restore are changed.
 #
 # It's run as helpers/program.stet describes.
 set -eu
 trap 'kill $(jobs -p) 2> /dev/null || true' EXIT
 
 edition=17:04cde4be8a10dbcd
-sed -n '/^## Backups/,/^## The tree/p' "$(dirname "$0")/../README.md" |
+sed -n '/^## Backups/,/^## The source/p' "$(dirname "$0")/../README.md" |
   sed "s/9000/$PORT/; s/9100/$((PORT + 1))/; s/8:2fc80d309f8994f2/$edition/" |
   awk '/^    / { if (!in_step) n++; print > ("step" n) } { in_step = /^    / }'
 
